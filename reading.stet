@@ -1,0 +1,19 @@
+// A reading, and the form in which one is kept.
+
+// The value is in whatever unit the sensor gives, such as thousandths of a g.
+pub data Reading { time: Moment, value: i32 }
+
+// A reading that may yet be in an answer. `beaten` counts the newer readings that are at least as
+// large. It doesn't hold a Reading, whose padding would take it from 16 bytes to 24.
+pub data Candidate { time: Moment, value: i32, beaten: u32 }
+
+// Fills the slots that aren't in use.
+pub const blank_candidate = Candidate { time: Moment.epoch(), value: 0, beaten: 0 }
+
+// Whether a time is recent enough for the span that ends at `now`. This compares ages, which are
+// exact, because `now - span` would be clamped at the earliest Moment.
+pub fn is_within(time: Moment, span: Duration, now: Moment) -> Bool {
+  claim result == (time.micros() > now.micros() - span.micros())
+
+  now - time < span
+}
