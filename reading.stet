@@ -10,6 +10,9 @@ pub data Candidate { time: Moment, value: i32, beaten: u32 }
 // Fills the slots that aren't in use.
 pub const blank_candidate = Candidate { time: Moment.epoch(), value: 0, beaten: 0 }
 
+// No Moment is before this one.
+pub const earliest_time = Moment.checked_from_micros(-(1 << 59)) else panic("out of range")
+
 // Whether a time is recent enough for the span that ends at `now`. This compares ages, which are
 // exact, because `now - span` would be clamped at the earliest Moment.
 pub fn is_within(time: Moment, span: Duration, now: Moment) -> Bool {
