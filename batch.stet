@@ -16,6 +16,12 @@ pub fn Batch.new() -> Batch {
 
 pub fn Batch.is_full(self) -> Bool { @size == batch_size }
 
+pub fn Batch.get(self, at: Size) -> Reading {
+  require at < @size
+
+  Reading { time: @times[at], value: @values[at] }
+}
+
 pub fn Batch.push(edit self, reading: Reading) {
   require @size < batch_size
 

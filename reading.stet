@@ -7,6 +7,8 @@ pub data Reading { time: Moment, value: i32 }
 // large. It doesn't hold a Reading, whose padding would take it from 16 bytes to 24.
 pub data Candidate { time: Moment, value: i32, beaten: u32 }
 
+pub fn Candidate.reading(self) -> Reading { Reading { time: @time, value: @value } }
+
 // Fills the slots that aren't in use.
 pub const blank_candidate = Candidate { time: Moment.epoch(), value: 0, beaten: 0 }
 

@@ -1,0 +1,70 @@
+import ./batch { batch_size }
+
+fn second(n: Int) -> Moment { Moment.from_seconds(n) }
+
+fn readings(pairs: [(Int, i32)]) -> List<Reading> {
+  pairs.map(((at, value)) => Reading { time: second(at), value })
+}
+
+fn sample() -> Recorder {
+  var recorder = Recorder.new(1m, top: 3)
+  for at, value in [i32(90), 40, 70, 40, -5] { recorder.record(second(at), value) }
+  recorder
+}
+
+test "the largest come first, and a tie goes to the newer" {
+  expect sample().largest(1m, second(4)) == :complete(readings([(0, 90), (2, 70), (3, 40)]))
+}
+
+test "a span leaves out a reading that's exactly as old as it is long" {
+  expect sample().largest(2s, second(4)) == :complete(readings([(3, 40), (4, -5)]))
+  expect sample().largest(1s + 1us, second(5)) == :complete(readings([(4, -5)]))
+  expect sample().largest(0s, second(4)) == :complete([])
+}
+
+test "a span with no readings has an empty answer" {
+  expect Recorder.new(1m).largest(1m, second(0)) == :complete([])
+  expect sample().largest(1m, second(64)) == :complete([])
+}
+
+test "what can't be recorded or answered is refused" {
+  var recorder = sample()
+  expect recorder.record(second(3), 999) fails :before_newest_reading
+  expect recorder.largest(1s, second(3)) fails :before_newest_reading
+  expect recorder.largest(each(-1us, 1m + 1us), second(4)) fails :span_out_of_range
+  expect recorder.largest(1m, second(4)) == sample().largest(1m, second(4))
+}
+
+test "a buffer of any size gets the largest that fit, up to top" {
+  room = each(0..6)
+  var out = List.filled(room, Reading { time: second(0), value: 0 })
+  size = min(room, 3)
+  expect sample().largest_into(edit out, 1m, second(4)) == :complete(size)
+  expect out.map(found => found.value) == [i32(90), 70, 40, 0, 0][..room]
+}
+
+test "an overflow marks only the answers that it could have affected, and not for ever" {
+  var recorder = Recorder.new(1h, top: 2, capacity: 2)
+  for at in 0..batch_size { recorder.record(second(at), i32(100 - at)) }
+  now = second(batch_size)
+  expect recorder.largest(1h, now) == :complete(readings([(0, 100), (1, 99)]))
+  expect recorder.largest(batch_size * 1s, now) == :incomplete(readings([(1, 99)]))
+  expect recorder.largest(5s, now) == :incomplete([])
+
+  for _ in 0..2 { recorder.record(now, 98) }
+  expect recorder.largest(5s, now) == :complete(readings([(batch_size, 98), (batch_size, 98)]))
+}
+
+test "the ends of the ranges of time and value work" {
+  longest = Duration.from_seconds(Int.max_value())
+  latest_time = earliest_time + longest
+  first = Reading { time: earliest_time, value: i32.max_value() }
+  last = Reading { time: latest_time, value: i32.min_value() }
+  span = each(1us, longest)
+
+  var recorder = Recorder.new(span, top: 1, capacity: 1)
+  for n in 0..batch_size { recorder.record(first.time, first.value - i32(n)) }
+  expect recorder.largest(span, first.time) == :complete([first])
+  for _ in 0..batch_size { recorder.record(last.time, last.value) }
+  expect recorder.largest(span, last.time) == :complete([last])
+}
