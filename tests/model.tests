@@ -1,0 +1,102 @@
+// Compares the package with a model that keeps every reading, and sorts a span to answer for it.
+import jolts { Reading, Recorder }
+import random
+
+data Entry { reading: Reading, beaten: Int = 0, is_lost: Bool = false }
+data Model { max_span: Duration, top: Int, capacity: Int, history: List<Entry> = [] }
+
+// README.md says that a merge follows every 64th reading, and that an overflow loses the smallest.
+fn Model.record(edit self, time: Moment, value: i32) {
+  for edit entry in @history {
+    if value >= entry.reading.value { entry.beaten += 1 }
+  }
+
+  @history.push(Entry { reading: Reading { time, value } })
+  if @history.size % 64 != 0 { return }
+
+  hopeful = @ranked(@max_span, time)
+    .filter(at => { @history[at].beaten < @top and not @history[at].is_lost })
+
+  for place, at in hopeful { @history[at].is_lost = place >= @capacity }
+}
+
+// The positions of a span's readings, largest first, and then newest first.
+fn Model.ranked(self, span: Duration, now: Moment) -> List<Int> {
+  List
+    .filled_by(@history.size, at => at)
+    .filter(at => @history[at].reading.time + span > now)
+    .sorted_by(at => (@history[at].reading.value, at))
+    .reversed()
+}
+
+fn Model.sorted(self, span: Duration, now: Moment) -> List<Entry> {
+  @ranked(span, now).map(at => @history[at])
+}
+
+fn expect_agreement(recorder: Recorder, model: Model, span: Duration, now: Moment) {
+  all = model.sorted(span, now)
+  match recorder.largest(span, now) {
+    :complete(found) => expect found == all.first_items(model.top).map(entry => entry.reading)
+    :incomplete(found) => {
+      expect found.size <= model.top and is_subsequence(found, all)
+
+      // It's right as far as the first reading that was lost, and there has to be one.
+      first_lost = all.find_where(entry => entry.is_lost) else panic("nothing in the span was lost")
+      expect found.starts_with(all[..min(first_lost, model.top)].map(entry => entry.reading))
+
+      // A false alarm takes a large enough loss from just before the span.
+      if found.size == model.top {
+        nearby = model.sorted(span + model.max_span / 16, now)
+        cutoff = found[found.size - 1].value
+        expect nearby.any(entry => entry.is_lost and entry.reading.value > cutoff)
+      }
+    }
+  }
+}
+
+fn is_subsequence(part: [Reading], whole: [Entry]) -> Bool {
+  var matched = 0
+  for entry in whole {
+    if matched < part.size and part[matched] == entry.reading { matched += 1 }
+  }
+
+  matched == part.size
+}
+
+type Signal = noise | ties | flat | rising | fading | fading_in_steps | ringing
+
+fn Signal.value(self, step: Int, edit rng: random.Rng) -> i32 {
+  match self {
+    :noise => i32.wrap(rng.next())
+    :ties => i32(rng.below(4))
+    :flat => 2
+    :rising => i32(step)
+    :fading => i32(rng.below(3) - step)
+    :fading_in_steps => i32(-step / 5)
+    :ringing => i32(1000 / (1 + step % 37) + rng.below(9))
+  }
+}
+
+test "every answer agrees with sorting the span" (seed: u32) {
+  var rng = random.new(seed)
+  max_span = [16s, 96s, 208s, 1h][rng.below(4)]
+  top = [1, 2, 5, 20, 70][rng.below(5)]
+  capacity = top + [0, 1, top, 3 * top, 1000][rng.below(5)]
+  var recorder = Recorder.new(max_span, top, capacity), model = Model { max_span, top, capacity }
+
+  // The clock starts before 1970, so that it passes through zero.
+  var now = Moment.from_seconds(-200), signal = Signal.noise
+  for step in 0..450 {
+    if step == 0 or rng.chance(0.01) { signal = Signal.all[rng.below(Signal.all.size)] }
+    now += if rng.chance(0.003) { max_span } else { rng.below(3) * 1s }
+    value = signal.value(step, edit rng)
+    recorder.record(now, value)
+    model.record(now, value)
+
+    if step % 64 == 63 { expect_agreement(recorder, model, max_span, now) }
+    if rng.chance(0.1) {
+      span = rng.below(min(max_span.seconds(), 500) + 1) * 1s
+      expect_agreement(recorder, model, span, now + rng.below(3) * 1s)
+    }
+  }
+}
