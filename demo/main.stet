@@ -1,0 +1,33 @@
+// A truck drives for an hour on a rough road, and hits three potholes. The office then asks for its
+// hardest jolts in a few spans.
+import jolts { Recorder }
+import random
+
+const interval = 100ms
+
+// How far into the trip each one is, and its jolt in thousandths of a g.
+const potholes = Map<Duration, i32>.of_pairs([(12m, 3400), (51m, 2100), (58m, 2100)])
+
+fn print_hardest(recorder: Recorder, span: Duration, now: Moment) {
+  Console.print("In the last {span / 1m} min:")
+  hardest = match recorder.largest(span, now) {
+    :complete(readings) => readings
+    :incomplete(readings) => {
+      Console.print("  (The recorder overflowed, so some jolts may be missing.)")
+      readings
+    }
+  }
+
+  for jolt in hardest { Console.print("  {jolt.time}  {jolt.value} mg") }
+}
+
+fn main() {
+  var recorder = Recorder.new(1h, top: 4), road = random.new(1)
+  departure = Moment.from_seconds(1_800_000_000)
+  for tick in 1..=1h / interval {
+    elapsed = tick * interval
+    recorder.record(departure + elapsed, potholes.get(elapsed) else i32(road.below(600)))
+  }
+
+  for span in [1h, 10m, 1m] { print_hardest(recorder, span, departure + 1h) }
+}
