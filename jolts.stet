@@ -38,6 +38,8 @@ pub type Recorder { pending: Batch, kept: Candidates, lost: Losses, newest_time:
 // room for `capacity` candidates, at 16 bytes each, and never allocates again.
 pub fn Recorder.new(max_span: Duration, top: Top = 20, capacity: Size = 512) -> Recorder {
   require max_span > 0s, capacity >= top
+  claim result.kept.max_span == max_span
+  claim every time: Moment { time >= result.newest_time }
 
   Recorder {
     pending: Batch.new(),
@@ -51,6 +53,7 @@ pub fn Recorder.new(max_span: Duration, top: Top = 20, capacity: Size = 512) -> 
 pub fn Recorder.record(edit self, time: Moment, value: i32) fails Refusal {
   claim fails == (time < old @newest_time)
   claim if succeeds { @newest_time == time } else { identical(self, old self) }
+  claim @kept.max_span == old @kept.max_span
   claim never allocates
 
   if time < @newest_time { fail :before_newest_reading }

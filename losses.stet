@@ -37,7 +37,9 @@ pub fn Losses.add(edit self, lost: Reading, max_span: Duration, now: Moment) {
 // belong, since an overflow takes the older of two equal readings first.
 pub fn Losses.could_affect(self, span: Duration, now: Moment, cutoff: i32?) -> Bool {
   claim every lost: Reading {
-    if @covers(lost) and would_qualify(lost, span, now, cutoff) { result }
+    if not result and @covers(lost) and is_within(lost.time, span, now) {
+      cutoff is some(smallest) and smallest >= lost.value
+    }
   }
 
   @marks.any(place => place is some(mark) and would_qualify(mark, span, now, cutoff))
