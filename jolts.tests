@@ -55,6 +55,30 @@ test "an overflow marks only the answers that it could have affected, and not fo
   expect recorder.largest(5s, now) == :complete(readings([(batch_size, 98), (batch_size, 98)]))
 }
 
+test "after an overflow, a short buffer is complete if it ends before the loss" {
+  // The merge keeps 100, 99 and 98, and the span leaves out the 100.
+  var recorder = Recorder.new(1h, top: 3, capacity: 3)
+  for at in 0..batch_size { recorder.record(second(at), i32(100 - at)) }
+  now = second(batch_size)
+  var out = readings([(0, 0), (0, 0), (0, 0)])
+  expect recorder.largest_into(edit out[..2], batch_size * 1s, now) == :complete(2)
+  expect recorder.largest_into(edit out, batch_size * 1s, now) == :incomplete(2)
+  expect out == readings([(1, 99), (2, 98), (0, 0)])
+
+  // A reading that's still waiting to be merged pushes one out of a short buffer.
+  recorder.record(now, 98)
+  expect recorder.largest_into(edit out[..2], batch_size * 1s, now) == :complete(2)
+  expect out == readings([(1, 99), (batch_size, 98), (0, 0)])
+}
+
+test "a lost reading that ties with an answer's last doesn't make it incomplete" {
+  // Only one of the two 70s fits, and it has to be the newer.
+  var recorder = Recorder.new(1h, top: 2, capacity: 2)
+  for at, value in [i32(90), 70, 70] { recorder.record(second(at), value) }
+  for at in 3..batch_size { recorder.record(second(at), 0) }
+  expect recorder.largest(1h, second(batch_size)) == :complete(readings([(0, 90), (2, 70)]))
+}
+
 test "the ends of the ranges of time and value work" {
   longest = Duration.from_seconds(Int.max_value())
   latest_time = earliest_time + longest

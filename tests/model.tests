@@ -1,5 +1,5 @@
 // Compares the package with a model that keeps every reading, and sorts a span to answer for it.
-import jolts { Reading, Recorder }
+import jolts { Answer, Reading, Recorder }
 import random
 
 data Entry { reading: Reading, beaten: Int = 0, is_lost: Bool = false }
@@ -33,19 +33,42 @@ fn Model.sorted(self, span: Duration, now: Moment) -> List<Entry> {
   @ranked(span, now).map(at => @history[at])
 }
 
-fn expect_agreement(recorder: Recorder, model: Model, span: Duration, now: Moment) {
+// Asks with `largest`, and then with a buffer that has room for `room` readings.
+fn expect_agreement(recorder: Recorder, model: Model, span: Duration, now: Moment, room: Size) {
+  expect_answer(recorder.largest(span, now), model, span, now, model.top)
+
+  unused = Reading { time: now + 1s, value: 0 }
+  var out = List.filled(room, unused)
+  answer = recorder.largest_into(edit out, span, now)
+  (size, written) = match answer {
+    :complete(size) => (size, Answer.complete(out[..size].list()))
+    :incomplete(size) => (size, Answer.incomplete(out[..size].list()))
+  }
+
+  expect_answer(written, model, span, now, min(room, model.top))
+  expect out[size..].all(reading => reading == unused)
+}
+
+fn expect_answer(
+  answer: Answer<List<Reading>>,
+  model: Model,
+  span: Duration,
+  now: Moment,
+  wanted: Int,
+) {
   all = model.sorted(span, now)
-  match recorder.largest(span, now) {
-    :complete(found) => expect found == all.first_items(model.top).map(entry => entry.reading)
+  match answer {
+    :complete(found) => expect found == all.first_items(wanted).map(entry => entry.reading)
     :incomplete(found) => {
-      expect found.size <= model.top and is_subsequence(found, all)
+      survivors = all.filter(entry => not entry.is_lost)
+      expect found.size <= wanted and is_subsequence(found, survivors)
 
       // It's right as far as the first reading that was lost, and there has to be one.
       first_lost = all.find_where(entry => entry.is_lost) else panic("nothing in the span was lost")
-      expect found.starts_with(all[..min(first_lost, model.top)].map(entry => entry.reading))
+      expect found.starts_with(all[..min(first_lost, wanted)].map(entry => entry.reading))
 
       // A false alarm takes a large enough loss from just before the span.
-      if found.size == model.top {
+      if found.size == wanted {
         nearby = model.sorted(span + model.max_span / 16, now)
         cutoff = found[found.size - 1].value
         expect nearby.any(entry => entry.is_lost and entry.reading.value > cutoff)
@@ -93,10 +116,11 @@ test "every answer agrees with sorting the span" (seed: u32) {
     recorder.record(now, value)
     model.record(now, value)
 
-    if step % 64 == 63 { expect_agreement(recorder, model, max_span, now) }
+    room = rng.below(top + 2)
+    if step % 64 == 63 { expect_agreement(recorder, model, max_span, now, room) }
     if rng.chance(0.1) {
       span = rng.below(min(max_span.seconds(), 500) + 1) * 1s
-      expect_agreement(recorder, model, span, now + rng.below(3) * 1s)
+      expect_agreement(recorder, model, span, now + rng.below(3) * 1s, room)
     }
   }
 }
