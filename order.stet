@@ -1,0 +1,62 @@
+// What "sorting every reading" and "beaten" mean. The claims are written in these terms, and none
+// of this is compiled.
+part proofs/order
+
+import ./reading { Candidate, Reading }
+
+// A reading and its place in the order of arrival, which tells equal readings apart.
+pub spec data Entry { number: Int, time: Moment, value: i32 }
+
+pub spec fn Entry.reading(self) -> Reading { Reading { time: @time, value: @value } }
+
+// Whether it comes before the other in an answer: it's larger, or it's equal and newer.
+pub spec fn Entry.outranks(self, other: Entry) -> Bool {
+  @value > other.value or (@value == other.value and @number > other.number)
+}
+
+// How many of the others came later and are at least as large.
+pub spec fn Entry.times_beaten(self, others: [Entry]) -> Int {
+  others.count(other => other.number > @number and other.value >= @value)
+}
+
+pub spec fn is_in_arrival_order(entries: [Entry]) -> Bool {
+  every j in 0..entries.size {
+    every i in 0..j {
+      entries[i].number < entries[j].number and entries[i].time <= entries[j].time
+    }
+  }
+}
+
+// Each entry outranks all that follow it, so none is there twice.
+pub spec fn is_ranked(entries: [Entry]) -> Bool {
+  every j in 0..entries.size {
+    every i in 0..j { entries[i].outranks(entries[j]) }
+  }
+}
+
+// The entries in the order of an answer, by insertion sort.
+pub spec fn ranking(entries: [Entry]) -> [Entry] {
+  opaque
+
+  claim result.size == entries.size
+
+  newest = entries.last() else return []
+  inserted(ranking(entries[..entries.size - 1]), newest)
+}
+
+pub spec fn inserted(ranked: [Entry], entry: Entry) -> [Entry] {
+  claim result.size == ranked.size + 1
+
+  at = ranked.find_where(other => entry.outranks(other)) else ranked.size
+  ranked[..at] + [entry] + ranked[at..]
+}
+
+// The form in which the code should hold some entries, once it has seen `history`.
+pub spec fn as_candidates(entries: [Entry], history: [Entry]) -> [Candidate] {
+  entries.map(entry => counted(entry.time, entry.value, entry.times_beaten(history)))
+}
+
+// The count is limited only so that it fits. No count that the code holds gets near the limit.
+pub spec fn counted(time: Moment, value: i32, beaten: Int) -> Candidate {
+  Candidate { time, value, beaten: u32(min(max(beaten, 0), 0xffff_ffff)) }
+}

@@ -1,0 +1,50 @@
+part of order
+
+pub spec fn has_distinct_numbers(entries: [Entry]) -> Bool {
+  every j in 0..entries.size {
+    every i in 0..j { entries[i].number != entries[j].number }
+  }
+}
+
+pub proof fn ranking_keeps_entries(entries: [Entry]) {
+  claim is_permutation(ranking(entries), entries)
+  claim every entry: Entry { ranking(entries).has(entry) == entries.has(entry) }
+
+  if entries.last() is some(newest) {
+    older = entries[..entries.size - 1]
+    ranking_keeps_entries(older)
+    prove entries == older + [newest]
+    prove ranking(entries) == inserted(ranking(older), newest)
+    prove is_permutation(ranking(entries), ranking(older) + [newest])
+  }
+
+  prove is_permutation(ranking(entries), entries)
+}
+
+pub proof fn inserting_keeps_rank(ranked: [Entry], entry: Entry) {
+  require is_ranked(ranked), every other in ranked { other.number != entry.number }
+  claim is_ranked(inserted(ranked, entry))
+}
+
+pub proof fn ranking_is_ranked(entries: [Entry]) {
+  require has_distinct_numbers(entries)
+  claim is_ranked(ranking(entries))
+
+  if entries.last() is some(newest) {
+    older = entries[..entries.size - 1]
+    ranking_is_ranked(older)
+    ranking_keeps_entries(older)
+    prove every other in ranking(older) { older.has(other) }
+    inserting_keeps_rank(ranking(older), newest)
+  }
+}
+
+// An entry's place is the number of those that outrank it.
+pub proof fn place_is_a_count(ranked: [Entry], at: Int) {
+  require is_ranked(ranked), 0 <= at < ranked.size
+  claim ranked.count(other => other.outranks(ranked[at])) == at
+
+  entry = ranked[at]
+  prove ranked[..at].count(other => other.outranks(entry)) == at
+  prove ranked[at..].count(other => other.outranks(entry)) == 0
+}
