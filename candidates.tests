@@ -4,10 +4,10 @@ import ./reading { Reading }
 
 // Merges a batch of readings, and returns what the overflow lost.
 fn Candidates.add(edit self, readings: [Reading]) -> List<Candidate> {
-  var pending = Batch.new(), lost = List<Candidate>()
+  var pending = Batch.new()
   for reading in readings { pending.push(reading) }
-  @merge(pending.drain_sorted(), readings[batch_size - 1].time, candidate => lost.push(candidate))
-  lost
+  @merge(pending.drain_sorted(), readings[batch_size - 1].time)
+  @overflow().list()
 }
 
 // A batch with a reading for each second from `first` on.

@@ -6,9 +6,13 @@
 
 pub module
 
+part proofs/jolts
+
 import ./batch { Batch }
 import ./candidates { Candidates }
+import ./ledger { Ledger }
 import ./losses { Losses }
+import ./order { Entry, as_candidates, is_in_arrival_order, ranking }
 import ./reading { earliest_time, is_within }
 
 // A `time` and a `value`, which is an i32 in any unit.
@@ -31,14 +35,23 @@ pub Refusal is Shown {
   }
 }
 
-pub type Recorder { pending: Batch, kept: Candidates, lost: Losses, newest_time: Moment }
+pub type Recorder {
+  pending: Batch,
+  kept: Candidates,
+  lost: Losses,
+  newest_time: Moment,
+  ledger: ProofOnly<Ledger>,
+}
   claim not @pending.is_full()
+  claim @ledger.is_in_order(@newest_time) and @pending.holds(@ledger.waiting)
+  claim @kept.oldest <= @newest_time
+    and every entry in @ledger.waiting { @kept.oldest <= entry.time }
 
 // Makes a recorder that finds the `top` largest readings in any span of up to `max_span`. It has
 // room for `capacity` candidates, at 16 bytes each, and never allocates again.
 pub fn Recorder.new(max_span: Duration, top: Top = 20, capacity: Size = 512) -> Recorder {
   require max_span > 0s, capacity >= top
-  claim result.kept.max_span == max_span
+  claim result.kept.max_span == max_span and result.ledger.history() == []
   claim every time: Moment { time >= result.newest_time }
 
   Recorder {
@@ -46,6 +59,7 @@ pub fn Recorder.new(max_span: Duration, top: Top = 20, capacity: Size = 512) -> 
     kept: Candidates.new(max_span, top, capacity),
     lost: Losses.new(),
     newest_time: earliest_time,
+    ledger: proof_only(Ledger {}),
   }
 }
 
@@ -53,20 +67,25 @@ pub fn Recorder.new(max_span: Duration, top: Top = 20, capacity: Size = 512) -> 
 pub fn Recorder.record(edit self, time: Moment, value: i32) fails Refusal {
   claim fails == (time < old @newest_time)
   claim if succeeds { @newest_time == time } else { identical(self, old self) }
+  claim if succeeds {
+    spec earlier = (old @ledger).history()
+    @ledger.history() == earlier + [Entry { number: earlier.size, time, value }]
+  }
+
   claim @kept.max_span == old @kept.max_span
   claim never allocates
 
   if time < @newest_time { fail :before_newest_reading }
   @newest_time = time
   @pending.push(Reading { time, value })
+  @ledger = proof_only(@ledger.after_reading(time, value))
+  prove @ledger.is_in_order(time) and @pending.holds(@ledger.waiting)
   if not @pending.is_full() { return }
 
-  max_span = @kept.max_span
-  @kept.merge(
-    @pending.drain_sorted(),
-    time,
-    dropped => @lost.add(dropped.reading(), max_span, time),
-  )
+  proof batch_can_be_merged(@ledger, time, @kept.oldest)
+  @kept.merge(@pending.drain_sorted(), time)
+  @ledger = proof_only(@ledger.after_merge())
+  for dropped in @kept.overflow() { @lost.add(dropped.reading(), @kept.max_span, time) }
 }
 
 // Returns the `top` largest readings that are less than `span` old at `now`, or all of them if
