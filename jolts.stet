@@ -9,10 +9,10 @@ pub module
 part proofs/jolts
 
 import ./batch { Batch }
-import ./candidates { Candidates }
+import ./candidates { Candidates, hopeful, merged, recounted, unexpired }
 import ./ledger { Ledger }
 import ./losses { Losses }
-import ./order { Entry, as_candidates, is_in_arrival_order, ranking }
+import ./order { Entry, as_candidates, is_in_arrival_order, is_ranked, ranking }
 import ./reading { earliest_time, is_within }
 
 // A `time` and a `value`, which is an i32 in any unit.
@@ -43,15 +43,26 @@ pub type Recorder {
   ledger: ProofOnly<Ledger>,
 }
   claim not @pending.is_full()
-  claim @ledger.is_in_order(@newest_time) and @pending.holds(@ledger.waiting)
+  // A reading is dropped only when it has expired, been beaten `top` times, or been lost.
+  claim @ledger.is_sound(@newest_time)
+  // The ledger says what the recorder really holds.
+  claim @pending.holds(@ledger.waiting) and is_in_step(@kept, @ledger)
   claim @kept.oldest <= @newest_time
     and every entry in @ledger.waiting { @kept.oldest <= entry.time }
+
+spec fn is_in_step(kept: Candidates, book: Ledger) -> Bool {
+  kept.largest_first() == as_candidates(book.kept, book.merged)
+    and kept.max_span == book.max_span
+    and kept.top == book.top
+    and kept.capacity() == book.capacity
+}
 
 // Makes a recorder that finds the `top` largest readings in any span of up to `max_span`. It has
 // room for `capacity` candidates, at 16 bytes each, and never allocates again.
 pub fn Recorder.new(max_span: Duration, top: Top = 20, capacity: Size = 512) -> Recorder {
   require max_span > 0s, capacity >= top
-  claim result.kept.max_span == max_span and result.ledger.history() == []
+  claim result.kept.max_span == max_span and result.kept.top == top
+  claim result.kept.capacity() == capacity and result.ledger.history() == []
   claim every time: Moment { time >= result.newest_time }
 
   Recorder {
@@ -59,7 +70,7 @@ pub fn Recorder.new(max_span: Duration, top: Top = 20, capacity: Size = 512) -> 
     kept: Candidates.new(max_span, top, capacity),
     lost: Losses.new(),
     newest_time: earliest_time,
-    ledger: proof_only(Ledger {}),
+    ledger: proof_only(Ledger { max_span, top, capacity }),
   }
 }
 
@@ -72,19 +83,36 @@ pub fn Recorder.record(edit self, time: Moment, value: i32) fails Refusal {
     @ledger.history() == earlier + [Entry { number: earlier.size, time, value }]
   }
 
-  claim @kept.max_span == old @kept.max_span
+  // A reading is lost only if the array is still too full once the expired and hopeless have gone.
+  claim (old @ledger).lost.is_prefix_of(@ledger.lost)
+  claim every gone in @ledger.lost[(old @ledger).lost.size..] {
+    @ledger.could_qualify(gone, time) and @ledger.has_no_room_for(gone, time)
+  }
+
+  // A merge leaves no candidate that has expired or is hopeless.
+  claim if succeeds and @pending.size == 0 {
+    every entry in @ledger.kept { @ledger.could_qualify(entry, time) }
+  }
+
+  claim @kept.max_span == old @kept.max_span and @kept.top == old @kept.top
+  claim @kept.capacity() == (old @kept).capacity()
   claim never allocates
 
   if time < @newest_time { fail :before_newest_reading }
   @newest_time = time
   @pending.push(Reading { time, value })
+  proof ledger.reading_keeps_it_sound(@ledger, old @newest_time, time, value)
   @ledger = proof_only(@ledger.after_reading(time, value))
-  prove @ledger.is_in_order(time) and @pending.holds(@ledger.waiting)
+  prove @pending.holds(@ledger.waiting)
   if not @pending.is_full() { return }
 
   proof batch_can_be_merged(@ledger, time, @kept.oldest)
+  proof merge_follows_ledger(@ledger, time)
+  proof ledger.merge_keeps_it_sound(@ledger, time)
+  proof ledger.merge_loses_no_more_than_it_must(@ledger, time)
   @kept.merge(@pending.drain_sorted(), time)
-  @ledger = proof_only(@ledger.after_merge())
+  @ledger = proof_only(@ledger.after_merge(time))
+  prove is_in_step(@kept, @ledger)
   for dropped in @kept.overflow() { @lost.add(dropped.reading(), @kept.max_span, time) }
 }
 

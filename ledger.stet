@@ -1,11 +1,19 @@
 // A plain model of the recorder, which never forgets a reading. Each Recorder has one that only
 // proofs can see, and is proved to keep in step with it.
-import ./order { Entry, is_in_arrival_order }
+part proofs/ledger
+
+import ./order { Entry, is_in_arrival_order, is_ranked, ranking }
 
 pub spec data Ledger {
+  max_span: Duration,
+  top: Int,
+  capacity: Int,
   // Every reading so far: those that have been through a merge, and those that wait for the next.
   merged: List<Entry> = [],
   waiting: List<Entry> = [],
+  // Of the merged ones, those that are still candidates, and those that an overflow took.
+  kept: List<Entry> = [],
+  lost: List<Entry> = [],
 }
 
 pub spec fn Ledger.history(self) -> [Entry] { @merged + @waiting }
@@ -14,10 +22,61 @@ pub spec fn Ledger.after_reading(self, time: Moment, value: i32) -> Ledger {
   Ledger { ..self, waiting: @waiting + [Entry { number: @history().size, time, value }] }
 }
 
-pub spec fn Ledger.after_merge(self) -> Ledger { Ledger { merged: @history(), waiting: [] } }
+// Whether a reading has neither expired nor been beaten often enough.
+pub spec fn Ledger.could_qualify(self, entry: Entry, now: Moment) -> Bool {
+  entry.is_in(@max_span, now) and entry.times_beaten(@history()) < @top
+}
+
+// The readings that a merge would keep if it had room.
+pub spec fn Ledger.contenders(self, now: Moment) -> [Entry] {
+  ranking(@kept + @waiting).filter(entry => @could_qualify(entry, now))
+}
+
+pub spec fn Ledger.after_merge(self, now: Moment) -> Ledger {
+  contenders = @contenders(now)
+  size = min(max(@capacity, 0), contenders.size)
+  Ledger {
+    ..self,
+    merged: @history(),
+    waiting: [],
+    kept: contenders[..size],
+    lost: @lost + contenders[size..],
+  }
+}
+
+// Whether the array is full of readings that outrank this one, and could all still qualify.
+pub spec fn Ledger.has_no_room_for(self, gone: Entry, now: Moment) -> Bool {
+  @kept.size == @capacity
+    and every entry in @kept { entry.outranks(gone) and @could_qualify(entry, now) }
+}
 
 // The readings are numbered in order of arrival, and none is later than `now`.
 pub spec fn Ledger.is_in_order(self, now: Moment) -> Bool {
   is_in_arrival_order(@history())
     and every at, entry in @history() { entry.number == at and entry.time <= now }
+}
+
+// Each reading is still held, unless it has expired, been beaten often enough or been lost.
+pub spec fn Ledger.accounts_for_all(self, now: Moment) -> Bool {
+  every entry in @merged {
+    @kept.has(entry) or not @could_qualify(entry, now) or @lost.has(entry)
+  }
+}
+
+// A candidate that came before a lost reading is larger than it. So a lost reading never outranks a
+// candidate that it only ties with.
+pub spec fn Ledger.lost_the_smallest(self) -> Bool {
+  every gone in @lost {
+    every entry in @kept { entry.number > gone.number or entry.value > gone.value }
+  }
+}
+
+// What's true between any two calls. `now` is the time of the newest reading.
+pub spec fn Ledger.is_sound(self, now: Moment) -> Bool {
+  @is_in_order(now)
+    and is_ranked(@kept)
+    and (every entry in @kept { @merged.has(entry) })
+    and (every entry in @lost { @merged.has(entry) })
+    and @accounts_for_all(now)
+    and @lost_the_smallest()
 }

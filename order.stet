@@ -9,6 +9,11 @@ pub spec data Entry { number: Int, time: Moment, value: i32 }
 
 pub spec fn Entry.reading(self) -> Reading { Reading { time: @time, value: @value } }
 
+// Whether it's less than `span` old at `now`.
+pub spec fn Entry.is_in(self, span: Duration, now: Moment) -> Bool {
+  now.micros() - @time.micros() < span.micros()
+}
+
 // Whether it comes before the other in an answer: it's larger, or it's equal and newer.
 pub spec fn Entry.outranks(self, other: Entry) -> Bool {
   @value > other.value or (@value == other.value and @number > other.number)

@@ -48,3 +48,17 @@ pub proof fn place_is_a_count(ranked: [Entry], at: Int) {
   prove ranked[..at].count(other => other.outranks(entry)) == at
   prove ranked[at..].count(other => other.outranks(entry)) == 0
 }
+
+// There's only one way to rank some entries.
+pub proof fn rankings_agree(a: [Entry], b: [Entry]) {
+  require is_ranked(a), is_ranked(b)
+  require every entry in a { b.has(entry) }, every entry in b { a.has(entry) }
+  claim a == b
+
+  same_members_sorted(a, b, (x, y) => x.outranks(y))
+}
+
+pub proof fn filtering_keeps_rank(ranked: [Entry], is_wanted: fn(Entry) -> Bool) {
+  require is_ranked(ranked)
+  claim is_ranked(ranked.filter(is_wanted))
+}
