@@ -49,6 +49,19 @@ pub type Recorder {
   claim @pending.holds(@ledger.waiting) and is_in_step(@kept, @ledger)
   claim @kept.oldest <= @newest_time
     and every entry in @ledger.waiting { @kept.oldest <= entry.time }
+  // The summary stands in for every loss that hasn't expired, and dates no mark by anything else.
+  claim sums_up(@lost, @ledger.lost, @kept.max_span, @newest_time) and @kept.max_span > 0s
+
+spec fn sums_up(summary: Losses, lost: [Entry], max_span: Duration, now: Moment) -> Bool {
+  (every gone in lost {
+    if gone.is_in(max_span, now) { summary.covers(gone.reading()) }
+  })
+    and every time: Moment {
+      if summary.has_mark_at(time) {
+        any gone in lost { gone.time == time }
+      }
+    }
+}
 
 spec fn is_in_step(kept: Candidates, book: Ledger) -> Bool {
   kept.largest_first() == as_candidates(book.kept, book.merged)
@@ -111,9 +124,18 @@ pub fn Recorder.record(edit self, time: Moment, value: i32) fails Refusal {
   proof ledger.merge_keeps_it_sound(@ledger, time)
   proof ledger.merge_loses_no_more_than_it_must(@ledger, time)
   @kept.merge(@pending.drain_sorted(), time)
+  spec earlier = @ledger.lost
+  spec overflow = @ledger.contenders(time)[@kept.largest_first().size..]
   @ledger = proof_only(@ledger.after_merge(time))
+  prove @ledger.lost == earlier + overflow
+  prove @kept.overflow() == as_candidates(overflow, @ledger.merged)
   prove is_in_step(@kept, @ledger)
-  for dropped in @kept.overflow() { @lost.add(dropped.reading(), @kept.max_span, time) }
+  for done, dropped in @kept.overflow() {
+    invariant sums_up(@lost, earlier + overflow[..done], @kept.max_span, time)
+
+    prove dropped.reading() == overflow[done].reading()
+    @lost.add(dropped.reading(), @kept.max_span, time)
+  }
 }
 
 // Returns the `top` largest readings that are less than `span` old at `now`, or all of them if

@@ -13,7 +13,11 @@ const mark_count = slices_per_span + 1
 // The marks are a ring, whose places are reused as they expire.
 pub type Losses { marks: [Reading?; mark_count] }
 
-pub fn Losses.new() -> Losses { Losses { marks: [none; mark_count] } }
+pub fn Losses.new() -> Losses {
+  claim every time: Moment { not result.has_mark_at(time) }
+
+  Losses { marks: [none; mark_count] }
+}
 
 // Notes the loss of a reading. Losses that are no longer within `max_span` may be forgotten.
 pub fn Losses.add(edit self, lost: Reading, max_span: Duration, now: Moment) {
@@ -21,6 +25,10 @@ pub fn Losses.add(edit self, lost: Reading, max_span: Duration, now: Moment) {
   claim @covers(lost)
   claim every earlier: Reading {
     if (old self).covers(earlier) and is_within(earlier.time, max_span, now) { @covers(earlier) }
+  }
+
+  claim every time: Moment {
+    if @has_mark_at(time) { time == lost.time or (old self).has_mark_at(time) }
   }
 
   slice = lost.time.micros().floor_div(max_span.micros().ceil_div(slices_per_span))
@@ -42,6 +50,10 @@ pub fn Losses.could_affect(self, span: Duration, now: Moment, cutoff: i32?) -> B
     }
   }
 
+  claim if result {
+    any time: Moment { @has_mark_at(time) and is_within(time, span, now) }
+  }
+
   @marks.any(place => place is some(mark) and would_qualify(mark, span, now, cutoff))
 }
 
@@ -55,4 +67,8 @@ pub spec fn Losses.covers(self, lost: Reading) -> Bool {
   any place in @marks {
     place is some(mark) and mark.time >= lost.time and mark.value >= lost.value
   }
+}
+
+pub spec fn Losses.has_mark_at(self, time: Moment) -> Bool {
+  any place in @marks { place is some(mark) and mark.time == time }
 }
