@@ -6,13 +6,16 @@
 
 pub module
 
-part proofs/jolts
+part proofs/jolts, proofs/query
 
 import ./batch { Batch }
 import ./candidates { Candidates, hopeful, merged, recounted, unexpired }
 import ./ledger { Ledger }
 import ./losses { Losses }
-import ./order { Entry, as_candidates, is_in_arrival_order, is_ranked, ranking }
+import ./order {
+  Entry, as_candidates, as_readings, best_in, in_span, inserted, is_in_arrival_order, is_ranked,
+  ranking,
+}
 import ./reading { earliest_time, is_within }
 
 // A `time` and a `value`, which is an i32 in any unit.
@@ -156,6 +159,12 @@ pub fn Recorder.largest_into(self, edit out: [Reading], span: Duration, now: Mom
     fails Refusal {
   claim fails == (now < @newest_time or span < 0s or span > @kept.max_span)
   claim if fails { out == old out }
+  claim if succeeds and result is :complete(size) | :incomplete(size) {
+    size <= min(out.size, @kept.top)
+      and out[..size] == as_readings(best_in(@ledger.held(), min(out.size, @kept.top), span, now))
+      and every at in size..out.size { out[at] == (old out)[at] }
+  }
+
   claim never allocates
 
   if now < @newest_time { fail :before_newest_reading }
@@ -164,16 +173,32 @@ pub fn Recorder.largest_into(self, edit out: [Reading], span: Duration, now: Mom
   if wanted == 0 { return :complete(0) }
 
   var size: Size = 0
-  for candidate in @kept.largest_first() {
+  for at, candidate in @kept.largest_first() {
+    invariant size < wanted and out[..size] == as_readings(in_span(@ledger.kept[..at], span, now))
+    invariant every rest in size..out.size { out[rest] == (old out)[rest] }
+
+    proof scan_step(@ledger.kept, at, span, now)
+    prove candidate.reading() == @ledger.kept[at].reading()
     if not is_within(candidate.time, span, now) { continue }
     out[size] = candidate.reading()
     size += 1
     if size == wanted { break }
   }
 
+  prove out[..size] == as_readings(in_span(@ledger.kept, span, now).first_items(wanted))
+  proof kept_are_ranked(@ledger, @newest_time, span, now)
+
   // Merging the pending readings early could cause an overflow, so they're read where they are.
   for at in 0..@pending.size {
+    invariant size <= wanted
+    invariant out[..size]
+      == as_readings(best_in(@ledger.kept + @ledger.waiting[..at], wanted, span, now))
+    invariant every rest in size..out.size { out[rest] == (old out)[rest] }
+
+    proof pending_step(@ledger, @newest_time, at, wanted, span, now)
     newer = @pending.get(at)
+    prove newer == @ledger.waiting[at].reading()
+    prove out[..wanted][..size] == out[..size]
     if is_within(newer.time, span, now) { size = insert_newest(edit out[..wanted], size, newer) }
   }
 
@@ -185,15 +210,26 @@ pub fn Recorder.largest_into(self, edit out: [Reading], span: Duration, now: Mom
 // If there's no room for them all, the last is left out.
 fn insert_newest(edit ranked: [Reading], size: Size, newest: Reading) -> Size {
   require size <= ranked.size and ranked.size > 0
+  proved require is_largest_first(ranked[..size])
+  claim result == min(size + 1, ranked.size)
+  claim ranked[..result] == with_newest((old ranked)[..size], newest).first_items(ranked.size)
+  claim every rest in result..ranked.size { ranked[rest] == (old ranked)[rest] }
 
   if size == ranked.size and ranked[size - 1].value > newest.value { return size }
   new_size = min(size + 1, ranked.size)
   var at = new_size - 1
   while at > 0 and ranked[at - 1].value <= newest.value {
+    invariant 0 <= at < new_size
+    invariant at == size or (old ranked)[at].value <= newest.value
+    invariant every k in 0..ranked.size {
+      ranked[k] == (old ranked)[if at < k < new_size { k - 1 } else { k }]
+    }
+
     ranked[at] = ranked[at - 1]
     at -= 1
   }
 
+  prove ((old ranked)[..size].find_where(older => older.value <= newest.value) else size) == at
   ranked[at] = newest
   new_size
 }

@@ -18,6 +18,9 @@ pub spec data Ledger {
 
 pub spec fn Ledger.history(self) -> [Entry] { @merged + @waiting }
 
+// The readings that are still in the recorder's memory.
+pub spec fn Ledger.held(self) -> [Entry] { @kept + @waiting }
+
 pub spec fn Ledger.after_reading(self, time: Moment, value: i32) -> Ledger {
   Ledger { ..self, waiting: @waiting + [Entry { number: @history().size, time, value }] }
 }
@@ -29,7 +32,7 @@ pub spec fn Ledger.could_qualify(self, entry: Entry, now: Moment) -> Bool {
 
 // The readings that a merge would keep if it had room.
 pub spec fn Ledger.contenders(self, now: Moment) -> [Entry] {
-  ranking(@kept + @waiting).filter(entry => @could_qualify(entry, now))
+  ranking(@held()).filter(entry => @could_qualify(entry, now))
 }
 
 pub spec fn Ledger.after_merge(self, now: Moment) -> Ledger {

@@ -56,6 +56,17 @@ pub spec fn inserted(ranked: [Entry], entry: Entry) -> [Entry] {
   ranked[..at] + [entry] + ranked[at..]
 }
 
+// The `count` highest ranked of the entries in a span, or all of them if there are fewer.
+pub spec fn best_in(entries: [Entry], count: Int, span: Duration, now: Moment) -> [Entry] {
+  ranking(in_span(entries, span, now)).first_items(max(count, 0))
+}
+
+pub spec fn in_span(entries: [Entry], span: Duration, now: Moment) -> [Entry] {
+  entries.filter(entry => entry.is_in(span, now))
+}
+
+pub spec fn as_readings(entries: [Entry]) -> [Reading] { entries.map(entry => entry.reading()) }
+
 // The form in which the code should hold some entries, once it has seen `history`.
 pub spec fn as_candidates(entries: [Entry], history: [Entry]) -> [Candidate] {
   entries.map(entry => counted(entry.time, entry.value, entry.times_beaten(history)))

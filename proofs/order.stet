@@ -62,3 +62,16 @@ pub proof fn filtering_keeps_rank(ranked: [Entry], is_wanted: fn(Entry) -> Bool)
   require is_ranked(ranked)
   claim is_ranked(ranked.filter(is_wanted))
 }
+
+pub proof fn span_is_ranked(entries: [Entry], span: Duration, now: Moment) {
+  require has_distinct_numbers(entries)
+
+  spec ranked = ranking(in_span(entries, span, now))
+  claim is_ranked(ranked)
+  claim every entry: Entry {
+    ranked.has(entry) == (entries.has(entry) and entry.is_in(span, now))
+  }
+
+  ranking_is_ranked(in_span(entries, span, now))
+  ranking_keeps_entries(in_span(entries, span, now))
+}
