@@ -145,6 +145,13 @@ pub fn Recorder.record(edit self, time: Moment, value: i32) fails Refusal {
 // there are fewer. The largest comes first, and the newer of two equal ones.
 pub fn Recorder.largest(self, span: Duration, now: Moment) -> Answer<List<Reading>> fails Refusal {
   claim fails == (now < @newest_time or span < 0s or span > @kept.max_span)
+  claim if succeeds and result is :complete(found) {
+    found == @ledger.true_answer(@kept.top, span, now)
+  }
+
+  claim if succeeds and result is :incomplete(found) {
+    @ledger.has_loss_in(span, now) and @ledger.is_partial_answer(found, @kept.top, span, now)
+  }
 
   var found = List.filled(@kept.top, Reading { time: now, value: 0 })
   match @largest_into(edit found, span, now) {
@@ -159,10 +166,17 @@ pub fn Recorder.largest_into(self, edit out: [Reading], span: Duration, now: Mom
     fails Refusal {
   claim fails == (now < @newest_time or span < 0s or span > @kept.max_span)
   claim if fails { out == old out }
+  spec count = min((old out).size, @kept.top)
   claim if succeeds and result is :complete(size) | :incomplete(size) {
-    size <= min(out.size, @kept.top)
-      and out[..size] == as_readings(best_in(@ledger.held(), min(out.size, @kept.top), span, now))
-      and every at in size..out.size { out[at] == (old out)[at] }
+    size <= count and every at in size..out.size { out[at] == (old out)[at] }
+  }
+
+  claim if succeeds and result is :complete(size) {
+    out[..size] == @ledger.true_answer(count, span, now)
+  }
+
+  claim if succeeds and result is :incomplete(size) {
+    @ledger.has_loss_in(span, now) and @ledger.is_partial_answer(out[..size], count, span, now)
   }
 
   claim never allocates
@@ -203,6 +217,17 @@ pub fn Recorder.largest_into(self, edit out: [Reading], span: Duration, now: Mom
   }
 
   cutoff = if size == wanted { some(out[size - 1].value) } else { none }
+  prove @ledger.kept + @ledger.waiting[..@pending.size] == @ledger.held()
+  prove out[..size] == as_readings(best_in(@ledger.held(), wanted, span, now))
+  proof ledger.held_readings_answer(@ledger, @newest_time, wanted, span, now)
+  prove if not @lost.could_affect(span, now, cutoff) {
+    ledger.no_loss_matters(@ledger, wanted, span, now)
+  } by {
+    prove every gone in @ledger.lost {
+      if gone.is_in(span, now) { @lost.covers(gone.reading()) }
+    }
+  }
+
   if @lost.could_affect(span, now, cutoff) { :incomplete(size) } else { :complete(size) }
 }
 

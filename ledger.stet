@@ -1,8 +1,9 @@
 // A plain model of the recorder, which never forgets a reading. Each Recorder has one that only
 // proofs can see, and is proved to keep in step with it.
-part proofs/ledger
+part proofs/ledger, proofs/answers
 
-import ./order { Entry, is_in_arrival_order, is_ranked, ranking }
+import ./order { Entry, as_readings, best_in, in_span, is_in_arrival_order, is_ranked, ranking }
+import ./reading { Reading }
 
 pub spec data Ledger {
   max_span: Duration,
@@ -82,4 +83,38 @@ pub spec fn Ledger.is_sound(self, now: Moment) -> Bool {
     and (every entry in @lost { @merged.has(entry) })
     and @accounts_for_all(now)
     and @lost_the_smallest()
+}
+
+// The first `count` readings that sorting the whole span gives.
+pub spec fn Ledger.true_answer(self, count: Int, span: Duration, now: Moment) -> [Reading] {
+  as_readings(best_in(@history(), count, span, now))
+}
+
+// What an answer promises even when it's marked incomplete.
+pub spec fn Ledger.is_partial_answer(
+  self,
+  found: [Reading],
+  count: Int,
+  span: Duration,
+  now: Moment,
+) -> Bool {
+  entries = best_in(@held(), count, span, now)
+
+  // It has only real readings from the span, in order, and none of them twice.
+  are_real = found == as_readings(entries)
+    and is_ranked(entries)
+    and every entry in entries { @history().has(entry) and entry.is_in(span, now) }
+
+  // It's right as far as the first reading that was lost.
+  starts_right = every n in 0..count + 1 {
+    if not best_in(@history(), n, span, now).any(entry => @lost.has(entry)) {
+      found.first_items(n) == @true_answer(n, span, now)
+    }
+  }
+
+  are_real and starts_right
+}
+
+pub spec fn Ledger.has_loss_in(self, span: Duration, now: Moment) -> Bool {
+  any gone in @lost { gone.is_in(span, now) }
 }
