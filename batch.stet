@@ -33,6 +33,7 @@ pub fn Batch.get(self, at: Size) -> Reading {
 
 pub fn Batch.push(edit self, reading: Reading) {
   require @size < batch_size
+  claim @size == old @size + 1
 
   @times[@size] = reading.time
   @values[@size] = reading.value

@@ -19,7 +19,7 @@ pub type Candidates {
   overflow_end: Size,
   // No candidate is older than this, so nothing has expired until it has.
   pub readonly oldest: Moment,
-} where size + batch_size <= slots.size, size <= overflow_end <= slots.size
+} where max_span > 0s, size + batch_size <= slots.size, size <= overflow_end <= slots.size
   claim is_descending(@slots[..@size])
   claim every candidate in @slots[..@size] { candidate.beaten < @top and candidate.time >= @oldest }
 
@@ -64,6 +64,7 @@ pub spec fn unexpired(candidates: [Candidate], max_span: Duration, now: Moment) 
 }
 
 pub fn Candidates.new(max_span: Duration, top: Top, capacity: Size) -> Candidates {
+  require max_span > 0s
   claim result.top == top and result.max_span == max_span and result.capacity() == capacity
   claim result.largest_first() == [] and result.oldest == earliest_time
 
@@ -117,7 +118,12 @@ fn merge_and_prune(
   // Only `start..end` needs a look. Those before it are larger than the whole batch, so they stay
   // as they are, and the batch alone beats those after it often enough.
   start = count_above(slots[..size], batch[0].value)
-  end = if top <= batch_size { count_above(slots[..size], batch[top - 1].value) } else { size }
+  end = if top > batch_size {
+    size
+  } else {
+    start + count_above(slots[start..size], batch[top - 1].value)
+  }
+
   spec older = recounted(before[..end], batch)
   proof ends_need_no_look(before, batch, top, start, end)
 
@@ -169,8 +175,12 @@ fn count_above(largest_first: [Candidate], value: i32) -> Size {
   largest_first.partition_point(candidate => candidate.value > value)
 }
 
+// The sum is proved to fit, so `+%` never wraps. It only keeps an overflow test out of the merge.
 fn beaten_by(candidate: Candidate, count: Size) -> Candidate {
-  Candidate { ..candidate, beaten: candidate.beaten + u32(count) }
+  require count <= batch_size
+  proved require candidate.beaten + count <= u32.max_value()
+
+  Candidate { ..candidate, beaten: candidate.beaten +% u32(count) }
 }
 
 // Returns the next free slot. A hopeless candidate is stored too, and left to be overwritten, since

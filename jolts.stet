@@ -6,9 +6,11 @@
 
 pub module
 
+must not panic
+
 part proofs/jolts, proofs/query
 
-import ./batch { Batch }
+import ./batch { Batch, batch_size }
 import ./candidates { Candidates, hopeful, merged, recounted, unexpired }
 import ./ledger { Ledger }
 import ./losses { Losses }
@@ -44,8 +46,7 @@ pub type Recorder {
   lost: Losses,
   newest_time: Moment,
   ledger: ProofOnly<Ledger>,
-}
-  claim not @pending.is_full()
+} where pending.size < batch_size
   // A reading is dropped only when it has expired, been beaten `top` times, or been lost.
   claim @ledger.is_sound(@newest_time)
   // The ledger says what the recorder really holds.
@@ -53,7 +54,7 @@ pub type Recorder {
   claim @kept.oldest <= @newest_time
     and every entry in @ledger.waiting { @kept.oldest <= entry.time }
   // The summary stands in for every loss that hasn't expired, and dates no mark by anything else.
-  claim sums_up(@lost, @ledger.lost, @kept.max_span, @newest_time) and @kept.max_span > 0s
+  claim sums_up(@lost, @ledger.lost, @kept.max_span, @newest_time)
 
 spec fn sums_up(summary: Losses, lost: [Entry], max_span: Duration, now: Moment) -> Bool {
   (every gone in lost {
@@ -113,6 +114,7 @@ pub fn Recorder.record(edit self, time: Moment, value: i32) fails Refusal {
   claim @kept.max_span == old @kept.max_span and @kept.top == old @kept.top
   claim @kept.capacity() == (old @kept).capacity()
   claim never allocates
+  claim terminates
 
   if time < @newest_time { fail :before_newest_reading }
   @newest_time = time
@@ -153,6 +155,8 @@ pub fn Recorder.largest(self, span: Duration, now: Moment) -> Answer<List<Readin
     @ledger.has_loss_in(span, now) and @ledger.is_partial_answer(found, @kept.top, span, now)
   }
 
+  claim terminates
+
   var found = List.filled(@kept.top, Reading { time: now, value: 0 })
   match @largest_into(edit found, span, now) {
     :complete(size) => :complete(found[..size].list())
@@ -180,6 +184,7 @@ pub fn Recorder.largest_into(self, edit out: [Reading], span: Duration, now: Mom
   }
 
   claim never allocates
+  claim terminates
 
   if now < @newest_time { fail :before_newest_reading }
   if span < 0s or span > @kept.max_span { fail :span_out_of_range }

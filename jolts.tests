@@ -1,5 +1,3 @@
-import ./batch { batch_size }
-
 fn second(n: Int) -> Moment { Moment.from_seconds(n) }
 
 fn readings(pairs: [(Int, i32)]) -> List<Reading> {
