@@ -14,21 +14,33 @@ proof fn batch_can_be_merged(book: Ledger, now: Moment, oldest: Moment) {
   prove every entry in ranking(book.waiting) { book.waiting.has(entry) }
 }
 
+spec fn older_part(ranked: [Entry], first_new: Int) -> [Entry] {
+  claim if is_ranked(ranked) { is_ranked(result) }
+
+  ranked.filter(entry => entry.number < first_new)
+}
+
+spec fn newer_part(ranked: [Entry], first_new: Int) -> [Entry] {
+  claim if is_ranked(ranked) { is_ranked(result) }
+
+  ranked.filter(entry => entry.number >= first_new)
+}
+
 // The plain merge of the older and the newer entries of a ranked list puts that list together
 // again.
 proof fn merge_undoes_split(ranked: [Entry], first_new: Int, history: [Entry]) {
   require is_ranked(ranked)
 
-  spec older = ranked.filter(entry => entry.number < first_new)
-  spec newer = ranked.filter(entry => entry.number >= first_new)
+  spec older = older_part(ranked, first_new)
+  spec newer = newer_part(ranked, first_new)
   claim merged(as_candidates(older, history), as_candidates(newer, history))
     == as_candidates(ranked, history)
 
   if ranked.size == 0 { return }
   (best, rest) = (ranked[0], ranked[1..])
   merge_undoes_split(rest, first_new, history)
-  rest_older = rest.filter(entry => entry.number < first_new)
-  rest_newer = rest.filter(entry => entry.number >= first_new)
+  rest_older = older_part(rest, first_new)
+  rest_newer = newer_part(rest, first_new)
   (a, b) = (as_candidates(rest_older, history), as_candidates(rest_newer, history))
   head = order.counted(best.time, best.value, best.times_beaten(history))
   prove ranked == [best] + rest
@@ -101,10 +113,8 @@ proof fn merge_follows_ledger(book: Ledger, now: Moment) {
   order.ranking_keeps_entries(book.kept + book.waiting)
   order.ranking_is_ranked(book.waiting)
   order.ranking_keeps_entries(book.waiting)
-  order.filtering_keeps_rank(ranked, entry => entry.number < first_new)
-  order.filtering_keeps_rank(ranked, entry => entry.number >= first_new)
-  order.rankings_agree(ranked.filter(entry => entry.number < first_new), book.kept)
-  order.rankings_agree(ranked.filter(entry => entry.number >= first_new), ranking(book.waiting))
+  order.rankings_agree(older_part(ranked, first_new), book.kept)
+  order.rankings_agree(newer_part(ranked, first_new), ranking(book.waiting))
   counts_catch_up(book, now)
   merge_undoes_split(ranked, first_new, book.history())
   pruning_follows_ledger(book, ranked, now)
