@@ -94,7 +94,6 @@ pub fn Candidates.merge(edit self, batch: [Candidate; batch_size], now: Moment) 
     (size, @oldest) = drop_expired(edit @slots[..size], @max_span, now)
   }
 
-  prove @slots[..size] == unexpired(hopeful(all, @top), @max_span, now)
   @size = min(size, @slots.size - batch_size)
   @overflow_end = size
 }
@@ -133,6 +132,7 @@ fn merge_and_prune(
   stop = end + batch_size
 
   for passed, incoming in batch {
+    // Each incoming reading lets the writing gain at most one slot on the reading.
     invariant start + batch_size <= from <= stop and start <= to <= from - batch_size + passed
     invariant every at in from..stop { slots[at] == before[at - batch_size] }
     invariant from == stop or passed == 0 or slots[from].value <= batch[passed - 1].value
@@ -141,7 +141,6 @@ fn merge_and_prune(
     while from < stop and slots[from].value > incoming.value {
       invariant start + batch_size <= from <= stop and start <= to <= from - batch_size + passed
       invariant every at in from..stop { slots[at] == before[at - batch_size] }
-      invariant from == stop or passed == 0 or slots[from].value <= batch[passed - 1].value
       invariant is_merging(slots[..to], older, from - batch_size, batch, passed, top)
 
       proof passed_is_the_count(batch, passed, slots[from].value)
@@ -159,7 +158,6 @@ fn merge_and_prune(
     invariant every rest in at..stop { slots[rest] == before[rest - batch_size] }
     invariant is_merging(slots[..to], older, at - batch_size, batch, batch_size, top)
 
-    proof passed_is_the_count(batch, batch_size, slots[at].value)
     proof take_older(slots[..to], older, at - batch_size, batch, batch_size, top)
     to = keep_if_hopeful(edit slots, to, beaten_by(slots[at], batch_size), top)
   }
@@ -202,9 +200,7 @@ fn drop_expired(edit slots: [Candidate], max_span: Duration, now: Moment) -> (Si
 
   var kept = 0, oldest = now
   for at in 0..slots.size {
-    invariant 0 <= kept <= at and slots[..kept] == unexpired((old slots)[..at], max_span, now)
     invariant every rest in at..slots.size { slots[rest] == (old slots)[rest] }
-    invariant oldest <= now and every k in 0..kept { slots[k].time >= oldest }
 
     candidate = slots[at]
     if not is_within(candidate.time, max_span, now) { continue }

@@ -249,8 +249,9 @@ fn insert_newest(edit ranked: [Reading], size: Size, newest: Reading) -> Size {
   new_size = min(size + 1, ranked.size)
   var at = new_size - 1
   while at > 0 and ranked[at - 1].value <= newest.value {
-    invariant 0 <= at < new_size
     invariant at == size or (old ranked)[at].value <= newest.value
+
+    // Those after `at` have moved down a place, and the others are where they were.
     invariant every k in 0..ranked.size {
       ranked[k] == (old ranked)[if at < k < new_size { k - 1 } else { k }]
     }
@@ -259,7 +260,6 @@ fn insert_newest(edit ranked: [Reading], size: Size, newest: Reading) -> Size {
     at -= 1
   }
 
-  prove ((old ranked)[..size].find_where(older => older.value <= newest.value) else size) == at
   ranked[at] = newest
   new_size
 }

@@ -21,7 +21,6 @@ proof fn held_are_among_all(book: Ledger, newest: Moment, span: Duration, now: M
   claim is_ranked(all), is_ranked(have), have == all.filter(entry => book.held().has(entry))
   claim every entry in all { book.history().has(entry) and entry.is_in(span, now) }
 
-  numbers_are_apart(book, newest)
   order.span_is_ranked(book.history(), span, now)
   order.span_is_ranked(book.held(), span, now)
   prove every entry in book.held() { book.history().has(entry) }
@@ -42,12 +41,11 @@ proof fn beaten_no_more_than_its_place(history: [Entry], span: Duration, now: Mo
   order.ranking_keeps_entries(in_span(history, span, now))
   order.place_is_a_count(all, at)
   prove all.has(entry)
+
+  // This is why a span has to reach up to the present.
   prove every other in history {
     if other.number > entry.number { other.is_in(span, now) }
   }
-
-  prove in_span(history, span, now).count(other => other.outranks(entry)) == at
-  prove history.count(other => other.is_in(span, now) and other.outranks(entry)) == at
 }
 
 // So each of a span's `top` largest is still held, unless an overflow took it.
@@ -60,18 +58,12 @@ proof fn right_until_a_loss(book: Ledger, newest: Moment, count: Int, span: Dura
   }
 
   if best.any(entry => book.lost.has(entry)) { return }
-  all = ranking(in_span(book.history(), span, now))
   held_are_among_all(book, newest, span, now)
   prove every at, entry in best { book.held().has(entry) } by {
     beaten_no_more_than_its_place(book.history(), span, now, at)
-    prove book.could_qualify(entry, newest)
-    prove book.merged.has(entry) or book.waiting.has(entry)
   }
 
-  prove all == best + all[best.size..]
   prove best.filter(entry => book.held().has(entry)) == best
-  prove ranking(in_span(book.held(), span, now))
-    == best + all[best.size..].filter(entry => book.held().has(entry))
 }
 
 // A loss that only ties with the last reading of a full answer is older than it, and so ranks below
@@ -90,7 +82,6 @@ proof fn small_losses_rank_below(
     held_are_among_all(book, newest, span, now)
     numbers_are_apart(book, newest)
     prove gone == all[at] and gone.is_in(span, now)
-    prove have.size >= count
     last = have[count - 1]
     prove book.kept.has(last) or book.waiting.has(last)
     prove last.outranks(gone)

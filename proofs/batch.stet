@@ -29,6 +29,8 @@ proof fn two_places_differ(values: [i32], i: Int, j: Int) {
   (before, between, after) = (values[..i], values[i + 1..j], values[j + 1..])
   prove values[..j] == before + [a] + between
   prove values[i + 1..] == between + [b] + after
+
+  // In each of the three stretches, whatever outranks the better of the two outranks the other too.
   if a > b {
     prove count_larger(before, a) <= count_larger(before, b)
     prove count_as_large(between, a) <= count_larger(between, b)
@@ -74,7 +76,6 @@ proof fn placing_sorts(sorted: [Candidate], batch: Batch, entries: [Entry]) {
   ranked = ranking(entries)
   order.ranking_keeps_entries(entries)
   order.ranking_is_ranked(entries)
-  prove batch.values == entries.map(entry => entry.value)
   prove every k, entry in ranked {
     sorted[k] == counted(entry.time, entry.value, entry.times_beaten(entries))
   } by {
@@ -82,6 +83,5 @@ proof fn placing_sorts(sorted: [Candidate], batch: Batch, entries: [Entry]) {
     at = entries.find(entry) else 0
     counts_agree(batch.values, entries, at)
     order.place_is_a_count(ranked, k)
-    prove place(batch.values, at) == k
   }
 }

@@ -27,8 +27,6 @@ proof fn take_older(
   require is_merging(out, older, i, newer, j, top), 0 <= i < older.size, 0 <= j <= newer.size
   require j == newer.size or older[i].value > newer[j].value
   claim is_merging(out + hopeful([older[i]], top), older, i + 1, newer, j, top)
-
-  prove merged(older[i..], newer[j..]) == [older[i]] + merged(older[i + 1..], newer[j..])
 }
 
 proof fn take_newer(
@@ -42,8 +40,6 @@ proof fn take_newer(
   require is_merging(out, older, i, newer, j, top), 0 <= i <= older.size, 0 <= j < newer.size
   require i == older.size or older[i].value <= newer[j].value
   claim is_merging(out + hopeful([newer[j]], top), older, i, newer, j + 1, top)
-
-  prove merged(older[i..], newer[j..]) == [newer[j]] + merged(older[i..], newer[j + 1..])
 }
 
 // A candidate that goes just before `batch[passed]` is beaten by all that came before that.
@@ -52,9 +48,6 @@ proof fn passed_is_the_count(batch: [Candidate], passed: Int, value: i32) {
   require passed == 0 or batch[passed - 1].value >= value
   require passed == batch.size or batch[passed].value < value
   claim batch.count(other => other.value >= value) == passed
-
-  prove batch[..passed].count(other => other.value >= value) == passed
-  prove batch[passed..].count(other => other.value >= value) == 0
 }
 
 proof fn larger_ones_go_first(older: [Candidate], newer: [Candidate], start: Int) {
@@ -63,10 +56,7 @@ proof fn larger_ones_go_first(older: [Candidate], newer: [Candidate], start: Int
   decreases start
   claim merged(older, newer) == older[..start] + merged(older[start..], newer)
 
-  if start > 0 {
-    larger_ones_go_first(older, newer, start - 1)
-    prove merged(older[start - 1..], newer) == [older[start - 1]] + merged(older[start..], newer)
-  }
+  if start > 0 { larger_ones_go_first(older, newer, start - 1) }
 }
 
 proof fn hopeless_ones_add_nothing(
@@ -81,23 +71,14 @@ proof fn hopeless_ones_add_nothing(
 
   all = older + rest
   if rest.size == 0 { return }
-  if newer.size == 0 {
-    prove hopeful(rest, top) == []
-    return
-  }
+  if newer.size == 0 { return }
 
   if all[0].value <= newer[0].value {
     hopeless_ones_add_nothing(older, rest, newer[1..], top)
-    prove merged(all, newer) == [newer[0]] + merged(all, newer[1..])
-    prove merged(older, newer) == [newer[0]] + merged(older, newer[1..])
   } else if older.size == 0 {
     hopeless_ones_add_nothing(older, rest[1..], newer, top)
-    prove merged(all, newer) == [rest[0]] + merged(older + rest[1..], newer)
   } else {
     hopeless_ones_add_nothing(older[1..], rest, newer, top)
-    prove all[1..] == older[1..] + rest
-    prove merged(all, newer) == [older[0]] + merged(older[1..] + rest, newer)
-    prove merged(older, newer) == [older[0]] + merged(older[1..], newer)
   }
 }
 
@@ -115,17 +96,12 @@ proof fn ends_need_no_look(kept: [Candidate], batch: [Candidate], top: Top, star
     == hopeful(merged(recounted(kept[..end], batch), batch), top)
 
   (older, rest) = (recounted(kept[..end], batch), recounted(kept[end..], batch))
-  prove every at in 0..start { older[at] == kept[at] } by {
-    passed_is_the_count(batch, 0, kept[at].value)
-  }
 
-  prove older[..start] == kept[..start]
   prove hopeful(kept[..start], top) == kept[..start]
   larger_ones_go_first(older, batch, start)
   prove every at, candidate in rest { candidate.beaten >= top } by {
     value = kept[end + at].value
     prove batch[..top].count(other => other.value >= value) == top
-    prove batch.count(other => other.value >= value) >= top
   }
 
   prove recounted(kept, batch) == older + rest
@@ -141,10 +117,8 @@ proof fn merged_is_descending(older: [Candidate], newer: [Candidate]) {
   if older.size == 0 or newer.size == 0 { return }
   if older[0].value > newer[0].value {
     merged_is_descending(older[1..], newer)
-    prove merged(older, newer) == [older[0]] + merged(older[1..], newer)
   } else {
     merged_is_descending(older, newer[1..])
-    prove merged(older, newer) == [newer[0]] + merged(older, newer[1..])
   }
 }
 

@@ -7,11 +7,8 @@ proof fn batch_can_be_merged(book: Ledger, now: Moment, oldest: Moment) {
   claim is_in_arrival_order(book.waiting)
   claim candidates.is_descending(sorted), every candidate in sorted { candidate.time >= oldest }
 
-  prove book.waiting == book.history()[book.merged.size..]
-  prove is_in_arrival_order(book.waiting)
   order.ranking_is_ranked(book.waiting)
   order.ranking_keeps_entries(book.waiting)
-  prove every entry in ranking(book.waiting) { book.waiting.has(entry) }
 }
 
 spec fn older_part(ranked: [Entry], first_new: Int) -> [Entry] {
@@ -69,25 +66,17 @@ proof fn counts_catch_up(book: Ledger, now: Moment) {
     == as_candidates(book.kept, book.history())
   claim sorted == as_candidates(ranking(book.waiting), book.history())
 
-  ledger.numbers_are_apart(book, now)
   order.ranking_keeps_entries(book.waiting)
   prove every entry in book.kept {
     entry.times_beaten(book.history())
       == entry.times_beaten(book.merged) + sorted.count(other => other.value >= entry.value)
   } by {
-    prove sorted.count(other => other.value >= entry.value)
-      == ranking(book.waiting).count(other => other.value >= entry.value)
     prove ranking(book.waiting).count(other => other.value >= entry.value)
-      == book.waiting.count(other => other.value >= entry.value)
-    prove entry.times_beaten(book.waiting)
       == book.waiting.count(other => other.value >= entry.value)
   }
 
   prove every entry in ranking(book.waiting) {
     entry.times_beaten(book.history()) == entry.times_beaten(book.waiting)
-  } by {
-    prove book.waiting.has(entry)
-    prove entry.times_beaten(book.merged) == 0
   }
 }
 

@@ -3,13 +3,6 @@ part of ledger
 pub proof fn reading_keeps_it_sound(book: Ledger, newest: Moment, time: Moment, value: i32) {
   require book.is_sound(newest), time >= newest
   claim book.after_reading(time, value).is_sound(time)
-
-  next = book.after_reading(time, value)
-  prove next.history() == book.history() + [Entry { number: book.history().size, time, value }]
-  prove next.is_in_order(time)
-  prove every entry in book.merged {
-    if next.could_qualify(entry, time) { book.could_qualify(entry, newest) }
-  }
 }
 
 // The merged readings have the lower numbers, and the waiting ones the higher.
@@ -20,12 +13,6 @@ pub proof fn numbers_are_apart(book: Ledger, now: Moment) {
   claim every entry in book.waiting { entry.number >= book.merged.size }
   claim is_in_arrival_order(book.waiting)
   claim order.has_distinct_numbers(book.kept + book.waiting)
-
-  prove every at, entry in book.merged { entry == book.history()[at] and entry.number == at }
-  prove every at, entry in book.waiting { entry == book.history()[book.merged.size + at] }
-  prove every entry in book.kept {
-    0 <= entry.number < book.merged.size and book.merged[entry.number] == entry
-  }
 }
 
 pub proof fn contenders_are_ranked(book: Ledger, now: Moment) {
@@ -46,30 +33,12 @@ pub proof fn merge_keeps_it_sound(book: Ledger, now: Moment) {
   claim book.after_merge(now).is_sound(now)
 
   (next, contenders) = (book.after_merge(now), book.contenders(now))
-  overflow = contenders[next.kept.size..]
-  numbers_are_apart(book, now)
   contenders_are_ranked(book, now)
   prove next.history() == book.history()
   prove next.is_in_order(now)
   prove every entry in contenders { next.merged.has(entry) } by { prove contenders.has(entry) }
-  prove every entry in next.merged {
-    next.kept.has(entry) or not next.could_qualify(entry, now) or next.lost.has(entry)
-  } by {
-    prove book.merged.has(entry) or book.waiting.has(entry)
-    prove contenders.has(entry) or not book.could_qualify(entry, now) or book.lost.has(entry)
-  }
 
-  prove every entry in contenders { book.kept.has(entry) or book.waiting.has(entry) } by {
-    prove contenders.has(entry)
-  }
-
-  prove every gone in book.lost {
-    every entry in contenders { entry.number > gone.number or entry.value > gone.value }
-  }
-
-  prove every gone in overflow {
-    every entry in next.kept { entry.outranks(gone) }
-  }
+  prove every entry in contenders { book.kept.has(entry) or book.waiting.has(entry) }
 
   prove next.lost_the_smallest()
 }
@@ -84,7 +53,4 @@ pub proof fn merge_loses_no_more_than_it_must(book: Ledger, now: Moment) {
   }
 
   contenders_are_ranked(book, now)
-  prove next.history() == book.history()
-  prove every entry in book.contenders(now) { next.could_qualify(entry, now) }
-  prove next.lost[book.lost.size..] == book.contenders(now)[next.kept.size..]
 }

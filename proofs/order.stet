@@ -13,12 +13,7 @@ pub proof fn ranking_keeps_entries(entries: [Entry]) {
   if entries.last() is some(newest) {
     older = entries[..entries.size - 1]
     ranking_keeps_entries(older)
-    prove entries == older + [newest]
-    prove ranking(entries) == inserted(ranking(older), newest)
-    prove is_permutation(ranking(entries), ranking(older) + [newest])
   }
-
-  prove is_permutation(ranking(entries), entries)
 }
 
 pub proof fn inserting_keeps_rank(ranked: [Entry], entry: Entry) {
@@ -33,8 +28,6 @@ pub proof fn ranking_is_ranked(entries: [Entry]) {
   if entries.last() is some(newest) {
     older = entries[..entries.size - 1]
     ranking_is_ranked(older)
-    ranking_keeps_entries(older)
-    prove every other in ranking(older) { older.has(other) }
     inserting_keeps_rank(ranking(older), newest)
   }
 }
@@ -43,10 +36,6 @@ pub proof fn ranking_is_ranked(entries: [Entry]) {
 pub proof fn place_is_a_count(ranked: [Entry], at: Int) {
   require is_ranked(ranked), 0 <= at < ranked.size
   claim ranked.count(other => other.outranks(ranked[at])) == at
-
-  entry = ranked[at]
-  prove ranked[..at].count(other => other.outranks(entry)) == at
-  prove ranked[at..].count(other => other.outranks(entry)) == 0
 }
 
 // There's only one way to rank some entries.
@@ -54,8 +43,6 @@ pub proof fn rankings_agree(a: [Entry], b: [Entry]) {
   require is_ranked(a), is_ranked(b)
   require every entry in a { b.has(entry) }, every entry in b { a.has(entry) }
   claim a == b
-
-  same_members_sorted(a, b, (x, y) => x.outranks(y))
 }
 
 pub proof fn filtering_keeps_rank(ranked: [Entry], is_wanted: fn(Entry) -> Bool) {

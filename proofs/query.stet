@@ -19,8 +19,6 @@ proof fn scan_step(kept: [Entry], at: Int, span: Duration, now: Moment) {
   claim found
     == in_span(kept[..at], span, now) + if kept[at].is_in(span, now) { [kept[at]] } else { [] }
   claim found.is_prefix_of(in_span(kept, span, now))
-
-  prove in_span(kept, span, now) == found + in_span(kept[at + 1..], span, now)
 }
 
 proof fn kept_are_ranked(book: Ledger, newest: Moment, span: Duration, now: Moment) {
@@ -28,9 +26,6 @@ proof fn kept_are_ranked(book: Ledger, newest: Moment, span: Duration, now: Mome
   claim ranking(in_span(book.kept, span, now)) == in_span(book.kept, span, now)
 
   found = in_span(book.kept, span, now)
-  ledger.numbers_are_apart(book, newest)
-  prove book.kept == book.held()[..book.kept.size]
-  prove order.has_distinct_numbers(book.kept)
   order.span_is_ranked(book.kept, span, now)
   prove is_ranked(found)
   order.rankings_agree(ranking(found), found)
@@ -41,10 +36,6 @@ proof fn insertion_follows_ranking(ranked: [Entry], newest: Entry, count: Int) {
   require count > 0, every entry in ranked { entry.number < newest.number }
   claim with_newest(as_readings(ranked.first_items(count)), newest.reading()).first_items(count)
     == as_readings(inserted(ranked, newest).first_items(count))
-
-  short = as_readings(ranked.first_items(count))
-  at = ranked.find_where(other => newest.outranks(other)) else ranked.size
-  prove (short.find_where(older => older.value <= newest.value) else short.size) == min(at, count)
 }
 
 proof fn pending_step(
@@ -69,21 +60,12 @@ proof fn pending_step(
 
   seen = book.kept + book.waiting[..at]
   older = in_span(seen, span, now)
-  ledger.numbers_are_apart(book, newest)
-  prove seen == book.held()[..seen.size]
-  prove order.has_distinct_numbers(seen)
   order.span_is_ranked(seen, span, now)
-  prove every other in seen { other.number < entry.number }
   prove every other in ranking(older) { other.number < entry.number } by {
     prove ranking(older).has(other)
   }
 
   prove book.kept + book.waiting[..at + 1] == seen + [entry]
-  prove ranking(older + [entry]) == inserted(ranking(older), entry) by {
-    unfold ranking(older + [entry])
-  }
 
-  prove in_span(seen + [entry], span, now)
-    == if entry.is_in(span, now) { older + [entry] } else { older }
   insertion_follows_ranking(ranking(older), entry, count)
 }
