@@ -46,13 +46,22 @@ A recorder takes 16 bytes for each unit of `capacity`, and about 2.3 KB more.
 For a day at 1,000 readings a second, on one x86-64 core with AVX-512, a reading of noise takes 9 ns on average, and a query 0.2 µs. Flat, rising and falling signals take 5 to 17 ns a reading, and up to 0.6 µs a query. To time it: `stet build bench/main.stet -o tmp/bench && tmp/bench`.
 
 ## What's proved, and what's tested
-Proved:
+Proved, for any readings, and any `max_span`, `top`, `capacity` and size of `out`:
+- A complete answer is just what sorting every reading in the span gives: largest first, and the newer of two equal ones first. So an answer that an overflow has cost a reading is never marked complete.
+- An answer is incomplete only if an overflow lost a reading of its span. It still has only real readings from the span, in order and none twice, and is right as far as the first one that was lost.
+- A reading is dropped only when it has expired, has been beaten `top` times, or is lost to an overflow. It's lost only if the array is full of readings that rank above it and could all still qualify.
+- A merge leaves no candidate that has expired or has been beaten `top` times.
+- A reading or a query is refused in just the cases above, and a refusal changes nothing. `largest_into` leaves the rest of `out` as it was.
 - `record` and `largest_into` never allocate.
-- A reading or a query is refused in just the cases above, and a refusal changes nothing.
-- Once a loss has been noted in the summary of losses, noting others doesn't erase it before it expires. The summary reports it for any span that holds it, unless it's told that the answer is full of readings that are at least as large. That the recorder notes each loss, and asks the summary the right question, is only tested.
+- `record`, `largest` and `largest_into` always end, and no index or sum in the package can go out of range.
 
-Only tested, against models that keep and sort every reading, and on 30 hours of simulated road:
-- Complete answers match sorting the span, and incomplete ones are as described above.
-- A reading is dropped only when it has expired, has been beaten `top` times, or is lost to an overflow.
+Where the proofs stop:
+- They compare the code with a plain model that never forgets a reading, and takes no room in the built program. They take on trust its definitions, such as "sorted", "beaten" and "lost", which are in order.stet and ledger.stet.
+- `Recorder.new` panics on a bad `max_span` or `capacity`, as the table says. It and `largest` allocate, and running out of memory isn't covered.
 
-Some indexes and counts in the merge and the queries are checked at run time, and aren't proved to be in range.
+Only tested, against models that keep and sort every reading:
+- A span that lost only readings too small to matter stays complete, unless there was a larger loss in the sixteenth of `max_span` before it. The proofs would allow any span with a loss to be marked.
+- A merge follows just every 64th reading.
+- A recorder of the default size gives complete answers through 30 hours of simulated road.
+
+The sizes in bytes, the expected number of candidates and the speeds were worked out or measured by hand. Nothing checks them.
