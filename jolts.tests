@@ -90,3 +90,13 @@ test "the ends of the ranges of time and value work" {
   for _ in 0..batch_size { recorder.record(last.time, last.value) }
   expect recorder.largest(span, last.time) == :complete([last])
 }
+
+test "a recorder for thousands of readings is complete while it loses only smaller ones" {
+  top = 10_000
+  fading = List.filled_by(top + 2 * batch_size, at => Reading { time: second(at), value: i32(-at) })
+  var recorder = Recorder.new(24h, top, capacity: top)
+  for next in fading { recorder.record(next.time, next.value) }
+  now = second(fading.size)
+  expect recorder.largest(24h, now) == :complete(fading[..top].list())
+  expect recorder.largest(fading.size * 1s, now) is :incomplete(_)
+}

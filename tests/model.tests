@@ -20,11 +20,12 @@ fn Model.record(edit self, time: Moment, value: i32) {
   for place, at in hopeful { @history[at].is_lost = place >= @capacity }
 }
 
-// The positions of a span's readings, largest first, and then newest first.
+// The positions of a span's readings, largest first, and then newest first. It adds microseconds,
+// since a sum of times would be clamped at the latest Moment.
 fn Model.ranked(self, span: Duration, now: Moment) -> List<Int> {
   List
     .filled_by(@history.size, at => at)
-    .filter(at => @history[at].reading.time + span > now)
+    .filter(at => @history[at].reading.time.micros() + span.micros() > now.micros())
     .sorted_by(at => (@history[at].reading.value, at))
     .reversed()
 }
@@ -121,6 +122,32 @@ test "every answer agrees with sorting the span" (seed: u32) {
     if rng.chance(0.1) {
       span = rng.below(min(max_span.seconds(), 500) + 1) * 1s
       expect_agreement(recorder, model, span, now + rng.below(3) * 1s, room)
+    }
+  }
+}
+
+// Whole seconds can't show a slip of a microsecond, and the spans above all split evenly into
+// sixteenths. Here the array overflows at most merges, and the clock may be at an end of its range.
+test "answers agree to the microsecond, for any short max_span" (seed: u32) {
+  var rng = random.new(seed)
+  max_span = (1 + rng.below(100)) * 1us
+  top = 1 + rng.below(3)
+  capacity = top + rng.below(3)
+  var recorder = Recorder.new(max_span, top, capacity), model = Model { max_span, top, capacity }
+
+  var now = Moment.epoch() + [-(1 << 59), -100, (1 << 59) - 100][rng.below(3)] * 1us
+  for step in 0..260 {
+    now += rng.below(2) * 1us
+
+    // The signal fades, but jumps just after a merge, which fills answers whose spans had losses.
+    jump = if step % 64 < top { rng.below(64) } else { 0 }
+    recorder.record(now, i32(jump - step))
+    model.record(now, i32(jump - step))
+    if step % 64 != top - 1 { continue }
+
+    for _ in 0..10 {
+      span = rng.below(max_span.micros() + 1) * 1us
+      expect_agreement(recorder, model, span, now, rng.below(top + 2))
     }
   }
 }
