@@ -53,6 +53,8 @@ pub type Recorder {
   claim @pending.holds(@ledger.waiting) and is_in_step(@kept, @ledger)
   claim @kept.oldest <= @newest_time
     and every entry in @ledger.waiting { @kept.oldest <= entry.time }
+  // A merge follows every 64th reading, and no other.
+  claim @pending.size == @ledger.history().size % 64
   // The summary stands in for every loss that hasn't expired, and dates no mark by anything else.
   claim sums_up(@lost, @ledger.lost, @kept.max_span, @newest_time)
 
@@ -94,6 +96,7 @@ pub fn Recorder.new(max_span: Duration, top: Top = 20, capacity: Size = 512) -> 
 // Adds a reading. Several may have the same time, and then the one that's added later is the newer.
 pub fn Recorder.record(edit self, time: Moment, value: i32) fails Refusal {
   claim fails == (time < old @newest_time)
+  claim if fails { fails :before_newest_reading }
   claim if succeeds { @newest_time == time } else { identical(self, old self) }
   claim if succeeds {
     spec earlier = (old @ledger).history()
@@ -147,6 +150,7 @@ pub fn Recorder.record(edit self, time: Moment, value: i32) fails Refusal {
 // there are fewer. The largest comes first, and the newer of two equal ones.
 pub fn Recorder.largest(self, span: Duration, now: Moment) -> Answer<List<Reading>> fails Refusal {
   claim fails == (now < @newest_time or span < 0s or span > @kept.max_span)
+  claim (fails :before_newest_reading) == (now < @newest_time)
   claim if succeeds and result is :complete(found) {
     found == @ledger.true_answer(@kept.top, span, now)
   }
@@ -169,6 +173,7 @@ pub fn Recorder.largest(self, span: Duration, now: Moment) -> Answer<List<Readin
 pub fn Recorder.largest_into(self, edit out: [Reading], span: Duration, now: Moment) -> Answer<Size>
     fails Refusal {
   claim fails == (now < @newest_time or span < 0s or span > @kept.max_span)
+  claim (fails :before_newest_reading) == (now < @newest_time)
   claim if fails { out == old out }
   spec count = min((old out).size, @kept.top)
   claim if succeeds and result is :complete(size) | :incomplete(size) {
