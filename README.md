@@ -48,7 +48,8 @@ For a day at 1,000 readings a second, on one x86-64 core with AVX-512, a reading
 ## What's proved, and what's tested
 Proved, for any readings, and any `max_span`, `top`, `capacity` and size of `out`:
 - A complete answer is just what sorting every reading in the span gives: largest first, and the newer of two equal ones first. So an answer that an overflow has cost a reading is never marked complete.
-- An answer is incomplete only if an overflow lost a reading of its span. It still has only real readings from the span, in order and none twice, and is right as far as the first one that was lost.
+- An answer is incomplete only if an overflow lost a reading of its span. If the answer is full, a reading larger than its last must also have been lost, from the span or from the sixteenth of `max_span` before it.
+- An incomplete answer still has only real readings from the span, in order and none twice, and is right as far as the first one that was lost.
 - A reading is dropped only when it has expired, has been beaten `top` times, or is lost to an overflow. It's lost only if the array is full of readings that rank above it and could all still qualify.
 - A merge follows every 64th reading and no other, and leaves no candidate that has expired or has been beaten `top` times.
 - A reading or a query is refused in just the cases above. A refusal gives the right reason, and changes nothing. `largest_into` leaves the rest of `out` as it was.
@@ -60,7 +61,6 @@ Where the proofs stop:
 - `Recorder.new` panics on a bad `max_span` or `capacity`, as the table says. It and `largest` allocate, and running out of memory isn't covered.
 
 Only tested, against models that keep and sort every reading:
-- A span that lost only readings too small to matter stays complete, unless there was a larger loss in the sixteenth of `max_span` before it. The proofs would allow any span with a loss to be marked.
 - A recorder of the default size gives complete answers through 30 hours of simulated road.
 
 The sizes in bytes, the expected number of candidates and the speeds were worked out or measured by hand. Nothing checks them.

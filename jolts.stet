@@ -55,18 +55,14 @@ pub type Recorder {
     and every entry in @ledger.waiting { @kept.oldest <= entry.time }
   // A merge follows every 64th reading, and no other.
   claim @pending.size == @ledger.history().size % 64
-  // The summary stands in for every loss that hasn't expired, and dates no mark by anything else.
-  claim sums_up(@lost, @ledger.lost, @kept.max_span, @newest_time)
+  // The summary stands in for every loss that hasn't expired, and makes none up.
+  claim covers_all(@lost, @ledger.lost, @kept.max_span, @newest_time)
+  claim @lost.is_made_of(@ledger.lost, @kept.max_span)
 
-spec fn sums_up(summary: Losses, lost: [Entry], max_span: Duration, now: Moment) -> Bool {
-  (every gone in lost {
+spec fn covers_all(summary: Losses, lost: [Entry], max_span: Duration, now: Moment) -> Bool {
+  every gone in lost {
     if gone.is_in(max_span, now) { summary.covers(gone.reading()) }
-  })
-    and every time: Moment {
-      if summary.has_mark_at(time) {
-        any gone in lost { gone.time == time }
-      }
-    }
+  }
 }
 
 spec fn is_in_step(kept: Candidates, book: Ledger) -> Bool {
@@ -138,11 +134,19 @@ pub fn Recorder.record(edit self, time: Moment, value: i32) fails Refusal {
   prove @ledger.lost == earlier + overflow
   prove @kept.overflow() == as_candidates(overflow, @ledger.merged)
   prove is_in_step(@kept, @ledger)
+  prove every gone in overflow { gone.is_in(@kept.max_span, time) }
+  prove every gone in @ledger.lost { gone.time <= time }
   for done, dropped in @kept.overflow() {
-    invariant sums_up(@lost, earlier + overflow[..done], @kept.max_span, time)
+    invariant covers_all(@lost, earlier + overflow[..done], @kept.max_span, time)
+    invariant @lost.is_made_of(@ledger.lost, @kept.max_span)
 
     prove dropped.reading() == overflow[done].reading()
-    @lost.add(dropped.reading(), @kept.max_span, time)
+    prove @ledger.lost[earlier.size + done] == overflow[done]
+    prove any gone in @ledger.lost {
+      gone.reading() == dropped.reading() and gone.is_in(@kept.max_span, time)
+    }
+
+    @lost.add(dropped.reading(), @kept.max_span, time, proof_only(@ledger.lost))
   }
 }
 
@@ -156,7 +160,8 @@ pub fn Recorder.largest(self, span: Duration, now: Moment) -> Answer<List<Readin
   }
 
   claim if succeeds and result is :incomplete(found) {
-    @ledger.has_loss_in(span, now) and @ledger.is_partial_answer(found, @kept.top, span, now)
+    @ledger.casts_doubt_on(found, @kept.top, span, now)
+      and @ledger.is_partial_answer(found, @kept.top, span, now)
   }
 
   claim terminates
@@ -185,7 +190,8 @@ pub fn Recorder.largest_into(self, edit out: [Reading], span: Duration, now: Mom
   }
 
   claim if succeeds and result is :incomplete(size) {
-    @ledger.has_loss_in(span, now) and @ledger.is_partial_answer(out[..size], count, span, now)
+    @ledger.casts_doubt_on(out[..size], count, span, now)
+      and @ledger.is_partial_answer(out[..size], count, span, now)
   }
 
   claim never allocates

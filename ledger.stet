@@ -2,7 +2,9 @@
 // proofs can see, and is proved to keep in step with it.
 part proofs/ledger, proofs/answers
 
-import ./order { Entry, as_readings, best_in, in_span, is_in_arrival_order, is_ranked, ranking }
+import ./order {
+  Entry, as_readings, best_in, could_matter, in_span, is_in_arrival_order, is_ranked, ranking,
+}
 import ./reading { Reading }
 
 pub spec data Ledger {
@@ -115,6 +117,14 @@ pub spec fn Ledger.is_partial_answer(
   are_real and starts_right
 }
 
-pub spec fn Ledger.has_loss_in(self, span: Duration, now: Moment) -> Bool {
-  any gone in @lost { gone.is_in(span, now) }
+// Whether an overflow lost enough for this answer to be marked incomplete.
+pub spec fn Ledger.casts_doubt_on(
+  self,
+  found: [Reading],
+  count: Int,
+  span: Duration,
+  now: Moment,
+) -> Bool {
+  cutoff = if found.size == count { found.last()?.value } else { none }
+  count > 0 and could_matter(@lost, @max_span, span, now, cutoff)
 }

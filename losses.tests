@@ -2,8 +2,9 @@ const max_span = 160s  // So a slice is ten seconds.
 
 fn second(n: Int) -> Moment { Moment.from_seconds(n) }
 
+// Tests keep no proof-only values, so the list of all losses is left empty.
 fn Losses.add_at(edit self, at: Int, value: i32) {
-  @add(Reading { time: second(at), value }, max_span, second(at))
+  @add(Reading { time: second(at), value }, max_span, second(at), proof_only([]))
 }
 
 test "a loss affects only the answers that it would have been in" {

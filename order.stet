@@ -65,6 +65,25 @@ pub spec fn in_span(entries: [Entry], span: Duration, now: Moment) -> [Entry] {
   entries.filter(entry => entry.is_in(span, now))
 }
 
+// Whether some losses are grounds to mark an answer incomplete. One has to be from its span. If the
+// answer is full, and ends with `cutoff`, one from the span or from the sixteenth of `max_span`
+// before it has to be larger than that.
+pub spec fn could_matter(
+  lost: [Entry],
+  max_span: Duration,
+  span: Duration,
+  now: Moment,
+  cutoff: i32?,
+) -> Bool {
+  start = now.micros() - span.micros()
+  (any gone in lost { gone.is_in(span, now) })
+    and if cutoff is some(smallest) {
+      any gone in lost {
+        gone.value > smallest and 16 * (start - gone.time.micros()) < max_span.micros()
+      }
+    }
+}
+
 pub spec fn as_readings(entries: [Entry]) -> [Reading] { entries.map(entry => entry.reading()) }
 
 // The form in which the code should hold some entries, once it has seen `history`.
