@@ -134,14 +134,12 @@ pub fn Recorder.record(edit self, time: Moment, value: i32) fails Refusal {
   prove @ledger.lost == earlier + overflow
   prove @kept.overflow() == as_candidates(overflow, @ledger.merged)
   prove is_in_step(@kept, @ledger)
-  prove every gone in overflow { gone.is_in(@kept.max_span, time) }
   prove every gone in @ledger.lost { gone.time <= time }
   for done, dropped in @kept.overflow() {
     invariant covers_all(@lost, earlier + overflow[..done], @kept.max_span, time)
     invariant @lost.is_made_of(@ledger.lost, @kept.max_span)
 
     prove dropped.reading() == overflow[done].reading()
-    prove @ledger.lost[earlier.size + done] == overflow[done]
     prove any gone in @ledger.lost {
       gone.reading() == dropped.reading() and gone.is_in(@kept.max_span, time)
     }

@@ -69,8 +69,6 @@ pub fn Losses.could_affect(self, span: Duration, now: Moment, cutoff: i32?) -> B
 
   claim every lost: List<Entry>, max_span: Duration {
     if result and @is_made_of(lost, max_span) { could_matter(lost, max_span, span, now, cutoff) }
-  } by {
-    alarm_has_a_cause(self, lost, max_span, span, now, cutoff)
   }
 
   @marks.any(place => place is some(mark) and would_qualify(mark, span, now, cutoff))

@@ -40,7 +40,6 @@ proof fn beaten_no_more_than_its_place(history: [Entry], span: Duration, now: Mo
   order.span_is_ranked(history, span, now)
   order.ranking_keeps_entries(in_span(history, span, now))
   order.place_is_a_count(all, at)
-  prove all.has(entry)
 
   // This is why a span has to reach up to the present.
   prove every other in history {

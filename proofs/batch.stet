@@ -27,6 +27,8 @@ proof fn two_places_differ(values: [i32], i: Int, j: Int) {
 
   (a, b) = (values[i], values[j])
   (before, between, after) = (values[..i], values[i + 1..j], values[j + 1..])
+
+  // The two readings cut the batch into three stretches.
   prove values[..j] == before + [a] + between
   prove values[i + 1..] == between + [b] + after
 
