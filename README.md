@@ -1,5 +1,5 @@
 # jolts
-A Stet package that finds the largest readings in any recent span, in a small and fixed amount of memory. With the defaults, about 10 KB gives a truck's twenty hardest jolts for the last second, the last day, or any span in between.
+A Stet package that finds the largest readings in any recent span, in a small and fixed amount of memory. With the defaults, under 12 KB gives a truck's twenty hardest jolts for the last second, the last day, or any span in between.
 
 Add it with `stet add DIR fleet/jolts`, where DIR is this folder.
 
@@ -41,7 +41,7 @@ Losses are remembered by sixteenths of `max_span`. So if a span lost only readin
 With n readings of random size in `max_span`, there are about `top * (1 + ln(n / top))` candidates. That's 325 for a day at 1,000 readings a second. A signal that keeps falling is the worst case, since each of its readings is a candidate.
 
 ## Memory and speed
-A recorder takes 16 bytes for each unit of `capacity`, and about 2.3 KB more.
+A recorder takes 16 bytes for each unit of `capacity`, and under 2.4 KB more. The allocator may round the array up by as much as a quarter, which makes the default recorder 11.6 KB.
 
 For a day at 1,000 readings a second, on one x86-64 core with AVX-512, a reading of noise takes 9 ns on average, and a query 0.2 µs. Flat, rising and falling signals take 5 to 17 ns a reading, and up to 0.6 µs a query. To time it: `stet build bench/main.stet -o tmp/bench && tmp/bench`.
 
@@ -60,7 +60,8 @@ Where the proofs stop:
 - They compare the code with a plain model that never forgets a reading, and takes no room in the built program. They take on trust its definitions, such as "sorted", "beaten" and "lost", which are in order.stet and ledger.stet.
 - `Recorder.new` panics on a bad `max_span` or `capacity`, as the table says. It and `largest` allocate, and running out of memory isn't covered.
 
-Only tested, against models that keep and sort every reading:
+Only tested:
+- The sizes in bytes, by the standard library's estimate, `bytes.memory_size`.
 - A recorder of the default size gives complete answers through 30 hours of simulated road.
 
-The sizes in bytes, the expected number of candidates and the speeds were worked out or measured by hand. Nothing checks them.
+The expected number of candidates and the speeds were worked out or measured by hand. Nothing checks them.

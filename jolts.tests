@@ -1,3 +1,5 @@
+import bytes
+
 fn second(n: Int) -> Moment { Moment.from_seconds(n) }
 
 fn readings(pairs: [(Int, i32)]) -> List<Reading> {
@@ -99,4 +101,24 @@ test "a recorder for thousands of readings is complete while it loses only small
   now = second(fading.size)
   expect recorder.largest(24h, now) == :complete(fading[..top].list())
   expect recorder.largest(fading.size * 1s, now) is :incomplete(_)
+}
+
+fn bytes_taken(recorder: Recorder) -> Int {
+  bytes.memory_size(recorder) else panic("can't be measured")
+}
+
+test "a recorder of the default size takes under 12 KB, and no more after it overflows" {
+  var recorder = Recorder.new(24h)
+  at_first = bytes_taken(recorder)
+  expect at_first < 12_000
+
+  for at in 0..2000 { recorder.record(second(at), i32(-at)) }
+  expect recorder.largest(10m, second(2000)) is :incomplete(_)
+  expect bytes_taken(recorder) == at_first
+}
+
+test "a recorder takes 16 bytes for each unit of capacity, and under 2.4 KB more" {
+  // The allocator doesn't round up an array whose size is a power of two.
+  capacity = each(1 << 7, 1 << 10, 1 << 16) - batch_size
+  expect 0 < bytes_taken(Recorder.new(24h, capacity: capacity)) - 16 * capacity < 2400
 }
