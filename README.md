@@ -1,5 +1,5 @@
 # jolts
-A Stet package that finds the largest readings in any recent span, in a small and fixed amount of memory. With the defaults, under 12 KB gives a truck's twenty hardest jolts for the last second, the last day, or any span in between.
+A Stet package that finds the largest readings in any recent span, in a small and fixed amount of memory. With the defaults and 100 readings a second, under 12 KB gives a truck's twenty hardest jolts for the last second, the last day, or any span in between. A faster sensor or a larger `top` needs [a larger capacity](#choosing-a-capacity).
 
 Add it with `stet add DIR fleet/jolts`, where DIR is this folder.
 
@@ -34,16 +34,27 @@ demo/main.stet is a longer example: `stet build demo/main.stet -o tmp/demo && tm
 A reading can never qualify again once `top` later ones are at least as large. Every 64 readings are sorted and merged into an array of candidates. The merge counts how many newer readings have beaten each one, and squeezes out those that are hopeless or have expired.
 
 ## Overflow
-If more than `capacity` candidates remain after a merge, the smallest are lost. An answer that might have held one of them is `:incomplete`. It still has real readings from the span, in order, and is right as far as the first one that was lost. Other answers stay `:complete`.
+If more than `capacity` candidates remain after a merge, the smallest are lost. An answer that might have held one of them is `:incomplete`. It still has real readings from the span, in order, and is right as far as the first one that was lost. A span that lost nothing stays `:complete`.
 
-Losses are remembered by sixteenths of `max_span`. So if a span lost only readings that were too small to matter, a larger loss in the sixteenth before it can still get it marked.
+An answer that's marked may still be right, since losses are remembered by sixteenths of `max_span`. If a span lost only readings that were too small to matter, a larger loss in the sixteenth before it can still get it marked.
 
-With n readings of random size in `max_span`, there are about `top * (1 + ln(n / top))` candidates. That's 325 for a day at 1,000 readings a second. A signal that keeps falling is the worst case, since each of its readings is a candidate.
+## Choosing a capacity
+With n independent random readings in `max_span`, there are about `top * (1 + ln(n / top))` candidates. That's 325 for a day at 1,000 readings a second. Real jolts need more, since they die away, and each reading on the way down is a candidate until the next large jolt. A signal that keeps falling is the worst case. The default `capacity` doesn't grow with `top`.
+
+Short spans suffer first when there's too little room. These are the shares of incomplete answers in 30 hours of simulated road, with a `max_span` of a day, and a bump every ten seconds or so that dies away over a second.
+
+| Readings a second | `top` | `capacity` | Last second | Last minute | Last hour |
+|-|-|-|-|-|-|
+| 100 | 20 | 512 | none | none | none |
+| 100 | 50 | 512 | 94% | 11% | none |
+| 200 | 20 | 512 | 5% | none | none |
+| 1,000 | 20 | 512 | 93% | 2% | none |
+| 1,000 | 20 | 1,536 | none | none | none |
 
 ## Memory and speed
 A recorder takes 16 bytes for each unit of `capacity`, and under 2.4 KB more. The allocator may round the array up by as much as a quarter, which makes the default recorder 11.6 KB.
 
-For a day at 1,000 readings a second, on one x86-64 core with AVX-512, a reading of noise takes 9 ns on average, and a query 0.2 µs. Flat, rising and falling signals take 5 to 17 ns a reading, and up to 0.6 µs a query. To time it: `stet build bench/main.stet -o tmp/bench && tmp/bench`.
+For a day at 1,000 readings a second, on one x86-64 core with AVX-512, a reading of noise takes 9 ns on average, and a query 0.2 µs. Flat, rising and falling signals take 5 to 17 ns a reading, and up to 0.6 µs a query. A merge can take time in proportion to the number of candidates, so a falling signal that fills a `capacity` of 131,072 takes 2 µs a reading. To time the defaults: `stet build bench/main.stet -o tmp/bench && tmp/bench`.
 
 ## What's proved, and what's tested
 Proved, for any readings, and any `max_span`, `top`, `capacity` and size of `out`:
@@ -62,6 +73,6 @@ Where the proofs stop:
 
 Only tested:
 - The sizes in bytes, by the standard library's estimate, `bytes.memory_size`.
-- A recorder of the default size gives complete answers through 30 hours of simulated road.
+- Through 30 hours of simulated road, the answer for each second is complete, with the defaults at 100 readings a second, and with a `capacity` of 1,536 at 1,000.
 
-The expected number of candidates and the speeds were worked out or measured by hand. Nothing checks them.
+The expected number of candidates, the rest of the table of capacities and the speeds were worked out or measured by hand. Nothing checks them.

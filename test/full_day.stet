@@ -1,5 +1,4 @@
-// Runs over a day of rough road, at 100 readings a second, through a recorder of the default size.
-// Every three hours, its answers have to be complete, and agree with a scan of every reading.
+// Runs over a day of rough road through recorders of the sizes that README.md suggests.
 import jolts { Reading, Recorder }
 import random
 
@@ -20,14 +19,29 @@ fn plain_largest(values: [i32], count: Int) -> List<Reading> {
   best
 }
 
-fn main() {
-  var recorder = Recorder.new(24h), values = List<i32>(), rng = random.new(7), ringing = 0
+// A bump comes every ten seconds or so, and dies away over about a second, under the road's noise.
+type Road { rate: Int, rng: random.Rng = random.new(7), ringing: Int = 0 }
+
+fn Road.next_value(edit self) -> i32 {
+  fade = @rate / 5
+  bump = if @rng.chance(0.1 / F64(@rate)) { @rng.below(8000) } else { 0 }
+  @ringing = @ringing * (fade - 1) / fade + bump
+  i32(@ringing + @rng.below(300))
+}
+
+// The last second's readings are among the smallest candidates, so it's the first span to suffer.
+fn check_last_second(recorder: Recorder, now: Moment) {
+  if recorder.largest(1s, now) is :incomplete(_) { panic("the second up to {now} is incomplete") }
+}
+
+// Every three hours, the answers also have to agree with a scan of every reading.
+fn check_100_a_second() {
+  var recorder = Recorder.new(24h), values = List<i32>(), road = Road { rate: 100 }
   for at in 0..=30h / interval {
-    // A bump dies away over about a second, under the road's noise.
-    ringing = ringing * 19 / 20 + if rng.chance(0.001) { rng.below(8000) } else { 0 }
-    values.push(i32(ringing + rng.below(300)))
+    values.push(road.next_value())
     now = time_of(at)
     recorder.record(now, values[at])
+    if at % road.rate == 0 { check_last_second(recorder, now) }
     if at % (3h / interval) != 0 { continue }
 
     for span in [10ms, 1s, 1m, 1h, 23h, 24h] {
@@ -36,4 +50,19 @@ fn main() {
       }
     }
   }
+}
+
+// Each bump now has ten times as many readings on its way down, which is too many for the default.
+fn check_1000_a_second() {
+  var recorder = Recorder.new(24h, capacity: 1536), road = Road { rate: 1000 }
+  for at in 0..=30h / 1ms {
+    now = Moment.from_ms(at)
+    recorder.record(now, road.next_value())
+    if at % road.rate == 0 { check_last_second(recorder, now) }
+  }
+}
+
+fn main() {
+  check_100_a_second()
+  check_1000_a_second()
 }
