@@ -26,7 +26,7 @@ demo/main.stet is a longer example: `stet build demo/main.stet -o tmp/demo && tm
 | Call | What it does |
 |-|-|
 | `Recorder.new(max_span, top: 20, capacity: 512)` | Makes a recorder for the `top` largest readings in spans of up to `max_span`, with room for `capacity` candidates. It panics unless `max_span` is positive and `capacity` is at least `top`. |
-| `record(time, value)` | Adds a reading. It fails if `time` is before the newest reading's. Of two with the same time, the one added later is the newer. A value is an i32 and is compared with its sign, so pass a magnitude if both directions count. |
+| `record(time, value)` | Adds a reading. It fails if `time` is before the newest reading's, so use a clock that can't jump: one reading dated in the future shuts out readings and queries until then. Of two with the same time, the one added later is the newer. A value is an i32 and is compared with its sign, so pass a magnitude if both directions count. |
 | `largest(span, now)` | Returns up to `top` readings that are less than `span` old at `now`: largest first, and the newer of two equal ones first. It fails if `span` is negative or over `max_span`, or if `now` is before the newest reading. |
 | `largest_into(edit out, span, now)` | The same with no allocation. It writes as many of them as fit in `out`, and returns their number. |
 
@@ -59,7 +59,7 @@ For a day at 1,000 readings a second, on one x86-64 core with AVX-512, a reading
 ## What's proved, and what's tested
 Proved, for any readings, and any `max_span`, `top`, `capacity` and size of `out`:
 - A complete answer is just what sorting every reading in the span gives: largest first, and the newer of two equal ones first. So an answer that an overflow has cost a reading is never marked complete.
-- An answer is incomplete only if an overflow lost a reading of its span. If the answer is full, a reading larger than its last must also have been lost, from the span or from the sixteenth of `max_span` before it.
+- An answer is incomplete only if an overflow lost a reading of its span. If the answer has as many readings as were asked for, a reading larger than its last must also have been lost, from the span or from the sixteenth of `max_span` before it.
 - An incomplete answer still has only real readings from the span, in order and none twice, and is right as far as the first one that was lost.
 - A reading is dropped only when it has expired, has been beaten `top` times, or is lost to an overflow. It's lost only if the array is full of readings that rank above it and could all still qualify.
 - A merge follows every 64th reading and no other, and leaves no candidate that has expired or has been beaten `top` times.
