@@ -25,8 +25,8 @@ demo/main.stet is a longer example: `stet build demo/main.stet -o tmp/demo && tm
 
 | Call | What it does |
 |-|-|
-| `Recorder.new(max_span, top: 20, capacity: 512)` | Makes a recorder for the `top` largest readings in spans of up to `max_span`, with room for `capacity` candidates. It panics unless `max_span` is positive and `capacity` is at least `top`. |
-| `record(time, value)` | Adds a reading. It fails if `time` is before the newest reading's, so use a clock that can't jump: one reading dated in the future shuts out readings and queries until then. Of two with the same time, the one added later is the newer. A value is an i32 and is compared with its sign, so pass a magnitude if both directions count. |
+| `Recorder.new(max_span, top: 20, capacity: 512, max_gap: none)` | Makes a recorder for the `top` largest readings in spans of up to `max_span`, with room for `capacity` candidates. `max_gap` is the longest that it should expect between readings. It panics unless `max_span` and any `max_gap` are positive, and `capacity` is at least `top`. |
+| `record(time, value)` | Adds a reading. It fails with `:before_newest_reading` if `time` is before the newest reading's, and with `:too_far_ahead` if it's more than `max_gap` after it. Of two with the same time, the one added later is the newer. A value is an i32 and is compared with its sign, so pass a magnitude if both directions count. |
 | `largest(span, now)` | Returns up to `top` readings that are less than `span` old at `now`: largest first, and the newer of two equal ones first. It fails if `span` is negative or over `max_span`, or if `now` is before the newest reading. |
 | `largest_into(edit out, span, now)` | The same with no allocation. It writes as many of them as fit in `out`, and returns their number. |
 

@@ -29,13 +29,14 @@ pub type Top = candidates.Top
 // An answer is incomplete if it may lack a reading that an overflow lost.
 pub type Answer<T> = complete(T) | incomplete(T)
 
-pub type Refusal = before_newest_reading | span_out_of_range
+pub type Refusal = before_newest_reading | span_out_of_range | too_far_ahead
 
 pub Refusal is Shown {
   fn text(self) -> Text {
     match self {
       :before_newest_reading => "the time is before that of the newest reading"
       :span_out_of_range => "the span is negative, or longer than the recorder's max_span"
+      :too_far_ahead => "the time is too far ahead: more than max_gap after the newest reading"
     }
   }
 }
@@ -44,13 +45,18 @@ pub type Recorder {
   pending: Batch,
   kept: Candidates,
   lost: Losses,
+  max_gap: Duration?,
+  // This is `earliest_time` until there's a reading, but a reading may have that time too.
   newest_time: Moment,
+  has_readings: Bool,
   ledger: ProofOnly<Ledger>,
 } where pending.size < batch_size
   // A reading is dropped only when it has expired, been beaten `top` times, or been lost.
   claim @ledger.is_sound(@newest_time)
   // The ledger says what the recorder really holds.
   claim @pending.holds(@ledger.waiting) and is_in_step(@kept, @ledger)
+  claim @has_readings == (@ledger.history().size > 0)
+  claim @newest_time == (@ledger.history().last()?.time else earliest_time)
   claim @kept.oldest <= @newest_time
     and every entry in @ledger.waiting { @kept.oldest <= entry.time }
   // A merge follows every 64th reading, and no other.
@@ -73,10 +79,16 @@ spec fn is_in_step(kept: Candidates, book: Ledger) -> Bool {
 }
 
 // Makes a recorder that finds the `top` largest readings in any span of up to `max_span`. It has
-// room for `capacity` candidates, at 16 bytes each, and never allocates again.
-pub fn Recorder.new(max_span: Duration, top: Top = 20, capacity: Size = 512) -> Recorder {
-  require max_span > 0s, capacity >= top
-  claim result.kept.max_span == max_span and result.kept.top == top
+// room for `capacity` candidates, at 16 bytes each, and never allocates again. `max_gap` is the
+// longest that it should expect between readings.
+pub fn Recorder.new(
+  max_span: Duration,
+  top: Top = 20,
+  capacity: Size = 512,
+  max_gap: Duration? = none,
+) -> Recorder {
+  require max_span > 0s, capacity >= top, if max_gap is some(gap) { gap > 0s }
+  claim result.kept.max_span == max_span and result.kept.top == top and result.max_gap == max_gap
   claim result.kept.capacity() == capacity and result.ledger.history() == []
   claim every time: Moment { time >= result.newest_time }
 
@@ -84,15 +96,20 @@ pub fn Recorder.new(max_span: Duration, top: Top = 20, capacity: Size = 512) -> 
     pending: Batch.new(),
     kept: Candidates.new(max_span, top, capacity),
     lost: Losses.new(),
+    max_gap,
     newest_time: earliest_time,
+    has_readings: false,
     ledger: proof_only(Ledger { max_span, top, capacity }),
   }
 }
 
 // Adds a reading. Several may have the same time, and then the one that's added later is the newer.
+// One that's more than `max_gap` after the newest is refused.
 pub fn Recorder.record(edit self, time: Moment, value: i32) fails Refusal {
-  claim fails == (time < old @newest_time)
-  claim if fails { fails :before_newest_reading }
+  spec is_early = time < old @newest_time
+  spec is_ahead = (old @ledger).would_jump(time, old @max_gap)
+  claim fails == (is_early or is_ahead)
+  claim (fails :before_newest_reading) == is_early and (fails :too_far_ahead) == is_ahead
   claim if succeeds { @newest_time == time } else { identical(self, old self) }
   claim if succeeds {
     spec earlier = (old @ledger).history()
@@ -111,12 +128,14 @@ pub fn Recorder.record(edit self, time: Moment, value: i32) fails Refusal {
   }
 
   claim @kept.max_span == old @kept.max_span and @kept.top == old @kept.top
-  claim @kept.capacity() == (old @kept).capacity()
+  claim @kept.capacity() == (old @kept).capacity() and @max_gap == old @max_gap
   claim never allocates
   claim terminates
 
   if time < @newest_time { fail :before_newest_reading }
+  if @is_too_far_ahead(time) { fail :too_far_ahead }
   @newest_time = time
+  @has_readings = true
   @pending.push(Reading { time, value })
   proof ledger.reading_keeps_it_sound(@ledger, old @newest_time, time, value)
   @ledger = proof_only(@ledger.after_reading(time, value))
@@ -148,11 +167,16 @@ pub fn Recorder.record(edit self, time: Moment, value: i32) fails Refusal {
   }
 }
 
+fn Recorder.is_too_far_ahead(self, time: Moment) -> Bool {
+  @max_gap is some(gap) and @has_readings and time - @newest_time > gap
+}
+
 // Returns the `top` largest readings that are less than `span` old at `now`, or all of them if
 // there are fewer. The largest comes first, and the newer of two equal ones.
 pub fn Recorder.largest(self, span: Duration, now: Moment) -> Answer<List<Reading>> fails Refusal {
   claim fails == (now < @newest_time or span < 0s or span > @kept.max_span)
   claim (fails :before_newest_reading) == (now < @newest_time)
+  claim if fails and now >= @newest_time { fails :span_out_of_range }
   claim if succeeds and result is :complete(found) {
     found == @ledger.true_answer(@kept.top, span, now)
   }
@@ -177,6 +201,7 @@ pub fn Recorder.largest_into(self, edit out: [Reading], span: Duration, now: Mom
     fails Refusal {
   claim fails == (now < @newest_time or span < 0s or span > @kept.max_span)
   claim (fails :before_newest_reading) == (now < @newest_time)
+  claim if fails and now >= @newest_time { fails :span_out_of_range }
   claim if fails { out == old out }
   spec count = min((old out).size, @kept.top)
   claim if succeeds and result is :complete(size) | :incomplete(size) {

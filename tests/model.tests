@@ -1,9 +1,24 @@
 // Compares the package with a model that keeps every reading, and sorts a span to answer for it.
-import jolts { Answer, Reading, Recorder }
+import jolts { Answer, Reading, Recorder, Refusal }
 import random
 
 data Entry { reading: Reading, beaten: Int = 0, is_lost: Bool = false }
-data Model { max_span: Duration, top: Int, capacity: Int, history: List<Entry> = [] }
+
+data Model {
+  max_span: Duration,
+  top: Int,
+  capacity: Int,
+  max_gap: Duration? = none,
+  history: List<Entry> = [],
+}
+
+fn Model.refusal(self, time: Moment) -> Refusal? {
+  newest = try @history.last()
+  gap = time.micros() - newest.reading.time.micros()
+  if gap < 0 { return :before_newest_reading }
+  if @max_gap is some(limit) and gap > limit.micros() { return :too_far_ahead }
+  none
+}
 
 // README.md says that a merge follows every 64th reading, and that an overflow loses the smallest.
 fn Model.record(edit self, time: Moment, value: i32) {
@@ -150,4 +165,37 @@ test "answers agree to the microsecond, for any short max_span" (seed: u32) {
       expect_agreement(recorder, model, span, now, rng.below(top + 2))
     }
   }
+}
+
+// The twin has no limit, and is never offered the readings that the model refuses.
+test "a wrong clock gets the right refusals, and they leave no trace" (seed: u32) {
+  var rng = random.new(seed)
+  (max_span, top, capacity) = (200us, 3, 3 + rng.below(20))
+  max_gap = if rng.chance(0.2) { none } else { some((1 + rng.below(4)) * 1us) }
+  var recorder = Recorder.new(max_span, top, capacity, max_gap)
+  var twin = Recorder.new(max_span, top, capacity)
+  var model = Model { max_span, top, capacity, max_gap }
+
+  var now = Moment.epoch() + [-(1 << 59), -100, (1 << 59) - 300][rng.below(3)] * 1us
+  for step in 0..400 {
+    time = now + if rng.chance(0.02) { 400 * 24h } else { (rng.below(7) - 1) * 1us }
+    value = i32(rng.below(30) - step)
+    refusal = model.refusal(time)
+    expect offer(edit recorder, time, value) == refusal
+    if refusal is none {
+      twin.record(time, value)
+      model.record(time, value)
+      now = time
+    }
+
+    if not rng.chance(0.1) { continue }
+    (span, asked_at) = (rng.below(201) * 1us, now + rng.below(10) * 1us)
+    expect recorder.largest(span, asked_at) == twin.largest(span, asked_at)
+    expect_agreement(recorder, model, span, asked_at, rng.below(top + 2))
+  }
+}
+
+fn offer(edit recorder: Recorder, time: Moment, value: i32) -> Refusal? {
+  recorder.record(time, value) catch reason { return reason }
+  none
 }
