@@ -26,9 +26,37 @@ demo/main.stet is a longer example: `stet build demo/main.stet -o tmp/demo && tm
 | Call | What it does |
 |-|-|
 | `Recorder.new(max_span, top: 20, capacity: 512, max_gap: none)` | Makes a recorder for the `top` largest readings in spans of up to `max_span`, with room for `capacity` candidates. `max_gap` is the longest that it should expect between readings. It panics unless `max_span` and any `max_gap` are positive, and `capacity` is at least `top`. |
-| `record(time, value)` | Adds a reading. It fails with `:before_newest_reading` if `time` is before the newest reading's, and with `:too_far_ahead` if it's more than `max_gap` after it. Of two with the same time, the one added later is the newer. A value is an i32 and is compared with its sign, so pass a magnitude if both directions count. |
+| `record(time, value, after_stop: false)` | Adds a reading. It fails with `:before_newest_reading` if `time` is before the newest reading's, and with `:too_far_ahead` if it's more than `max_gap` after it, unless you vouch for it with `after_stop`. Of two with the same time, the one added later is the newer. A value is an i32 and is compared with its sign, so pass a magnitude if both directions count. |
 | `largest(span, now)` | Returns up to `top` readings that are less than `span` old at `now`: largest first, and the newer of two equal ones first. It fails if `span` is negative or over `max_span`, or if `now` is before the newest reading. |
 | `largest_into(edit out, span, now)` | The same with no allocation. It writes as many of them as fit in `out`, and returns their number. |
+
+## Surviving a wrong clock
+By default a recorder believes any time that isn't before its newest reading. So one reading that's wrongly dated in the future shuts out readings and queries until that date, and if it's `max_span` ahead, the earlier readings can never be read again. To ride that out, set a `max_gap`:
+
+```stet
+import fleet/jolts { Recorder }
+
+fn main() {
+  var recorder = Recorder.new(24h, max_gap: 1m)
+  start = Moment.from_seconds(1_800_000_000)
+  recorder.record(start, 3400)
+
+  // The clock is wrong for one reading. It's refused, and the next is accepted as usual.
+  recorder.record(start + 400 * 24h, 7) catch reason { Console.print("skipped: {reason}") }
+  recorder.record(start + 1s, 250)
+
+  // The truck was parked for eight hours. Vouch for the first reading after that, and no others.
+  recorder.record(start + 8h, 900, after_stop: true)
+  recorder.record(start + 8h + 1s, 100)
+}
+```
+
+The gap is measured from the newest reading that was accepted, and a gap of exactly `max_gap` is allowed. So after any longer pause, every reading is refused until you vouch for one. Vouch when you know of the stop some other way, as from the ignition. Vouching for whatever is refused would undo the limit. A vouched reading is still refused if it's before the newest, and it doesn't clear the earlier ones. Queries change nothing, so the limit doesn't apply to them.
+
+The recorder doesn't guess which times are wrong. It still believes these, and a wrong one does the same harm as with no limit:
+- its first reading, whatever its time
+- a reading that you vouch for
+- a jump forward of up to `max_gap`, which shuts out correctly dated readings and queries for that long. Several in a row add up.
 
 ## How it works
 A reading can never qualify again once `top` later ones are at least as large. Every 64 readings are sorted and merged into an array of candidates. The merge counts how many newer readings have beaten each one, and squeezes out those that are hopeless or have expired.

@@ -104,10 +104,12 @@ pub fn Recorder.new(
 }
 
 // Adds a reading. Several may have the same time, and then the one that's added later is the newer.
-// One that's more than `max_gap` after the newest is refused.
-pub fn Recorder.record(edit self, time: Moment, value: i32) fails Refusal {
+// One that's more than `max_gap` after the newest is refused, unless the caller vouches for it
+// with `after_stop`, as the first reading after a real stop.
+pub fn Recorder.record(edit self, time: Moment, value: i32, after_stop: Bool = false)
+    fails Refusal {
   spec is_early = time < old @newest_time
-  spec is_ahead = (old @ledger).would_jump(time, old @max_gap)
+  spec is_ahead = not after_stop and (old @ledger).would_jump(time, old @max_gap)
   claim fails == (is_early or is_ahead)
   claim (fails :before_newest_reading) == is_early and (fails :too_far_ahead) == is_ahead
   claim if succeeds { @newest_time == time } else { identical(self, old self) }
@@ -133,7 +135,7 @@ pub fn Recorder.record(edit self, time: Moment, value: i32) fails Refusal {
   claim terminates
 
   if time < @newest_time { fail :before_newest_reading }
-  if @is_too_far_ahead(time) { fail :too_far_ahead }
+  if @is_too_far_ahead(time) and not after_stop { fail :too_far_ahead }
   @newest_time = time
   @has_readings = true
   @pending.push(Reading { time, value })

@@ -41,6 +41,25 @@ test "the gap is measured from the newest reading that was accepted" {
   expect recorder.largest(1h, start + 30s) == complete([(30s, 8), (0s, 5)])
 }
 
+test "vouching excuses one reading from the limit, and from nothing else" {
+  var recorder = Recorder.new(24h, max_gap: 1m)
+  recorder.record(start, 3400)
+  expect recorder.record(start + 8h, 900) fails :too_far_ahead
+  recorder.record(start + 8h, 900, after_stop: true)
+  recorder.record(start + 8h + 1s, 100)
+  expect recorder.record(start + 9h, 50) fails :too_far_ahead
+  expect recorder.record(start + 7h, 60, after_stop: true) fails :before_newest_reading
+  expect recorder.largest(24h, start + 20h) == complete([(0s, 3400), (8h, 900), (8h + 1s, 100)])
+}
+
+test "vouching isn't saved for later, if the reading didn't need it or was refused" {
+  var recorder = Recorder.new(24h, max_gap: 1m)
+  recorder.record(start, 5, after_stop: true)
+  expect recorder.record(start + 8h, 6) fails :too_far_ahead
+  expect recorder.record(start - 1s, 7, after_stop: true) fails :before_newest_reading
+  expect recorder.record(start + 8h, 8) fails :too_far_ahead
+}
+
 test "a first reading may have any time, and the limit applies from then on" {
   first = each(earliest, start, latest - 2m)
   var recorder = Recorder.new(24h, max_gap: 1m)

@@ -12,10 +12,11 @@ data Model {
   history: List<Entry> = [],
 }
 
-fn Model.refusal(self, time: Moment) -> Refusal? {
+fn Model.refusal(self, time: Moment, is_vouched: Bool) -> Refusal? {
   newest = try @history.last()
   gap = time.micros() - newest.reading.time.micros()
   if gap < 0 { return :before_newest_reading }
+  if is_vouched { return none }
   if @max_gap is some(limit) and gap > limit.micros() { return :too_far_ahead }
   none
 }
@@ -180,8 +181,9 @@ test "a wrong clock gets the right refusals, and they leave no trace" (seed: u32
   for step in 0..400 {
     time = now + if rng.chance(0.02) { 400 * 24h } else { (rng.below(7) - 1) * 1us }
     value = i32(rng.below(30) - step)
-    refusal = model.refusal(time)
-    expect offer(edit recorder, time, value) == refusal
+    is_vouched = rng.chance(0.1)
+    refusal = model.refusal(time, is_vouched)
+    expect offer(edit recorder, time, value, is_vouched) == refusal
     if refusal is none {
       twin.record(time, value)
       model.record(time, value)
@@ -195,7 +197,7 @@ test "a wrong clock gets the right refusals, and they leave no trace" (seed: u32
   }
 }
 
-fn offer(edit recorder: Recorder, time: Moment, value: i32) -> Refusal? {
-  recorder.record(time, value) catch reason { return reason }
+fn offer(edit recorder: Recorder, time: Moment, value: i32, after_stop: Bool) -> Refusal? {
+  recorder.record(time, value, after_stop) catch reason { return reason }
   none
 }
