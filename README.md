@@ -1,5 +1,5 @@
 # jolts
-A Stet package that finds the largest readings in any recent span, in a small and fixed amount of memory. With the defaults and 100 readings a second, under 12 KB gives a truck's twenty hardest jolts for the last second, the last day, or any span in between. A faster sensor or a larger `top` needs [a larger capacity](#choosing-a-capacity).
+A Stet package that finds the largest readings in any recent span, in a small and fixed amount of memory. With the defaults and 100 readings a second, under 12 KB gives a truck's twenty hardest jolts for the last second, the last day, or any span in between. A larger `top` gets more room by itself, and a faster sensor needs [a larger capacity](#choosing-a-capacity).
 
 Add it with `stet add DIR fleet/jolts`, where DIR is this folder.
 
@@ -25,7 +25,7 @@ demo/main.stet is a longer example: `stet build demo/main.stet -o tmp/demo && tm
 
 | Call | What it does |
 |-|-|
-| `Recorder.new(max_span, top: 20, capacity: 512, max_gap: none)` | Makes a recorder for the `top` largest readings in spans of up to `max_span`, with room for `capacity` candidates. `max_gap` is the longest that it should expect between readings. It panics unless `max_span` and any `max_gap` are positive, and `capacity` is at least `top`. |
+| `Recorder.new(max_span, top: 20, capacity: none, max_gap: none)` | Makes a recorder for the `top` largest readings in spans of up to `max_span`, with room for `capacity` candidates, or [a default that suits `top`](#choosing-a-capacity). `max_gap` is the longest that it should expect between readings. It panics unless `max_span` and any `max_gap` are positive, and any `capacity` is at least `top`. |
 | `record(time, value, after_stop: false)` | Adds a reading. It fails with `:before_newest_reading` if `time` is before the newest reading's, and with `:too_far_ahead` if it's more than `max_gap` after it, unless you vouch for it with `after_stop`. Of two with the same time, the one added later is the newer. A value is an i32 and is compared with its sign, so pass a magnitude if both directions count. |
 | `largest(span, now)` | Returns up to `top` readings that are less than `span` old at `now`: largest first, and the newer of two equal ones first. It fails if `span` is negative or over `max_span`, or if `now` is before the newest reading. |
 | `largest_into(edit out, span, now)` | The same with no allocation. It writes as many of them as fit in `out`, and returns their number. |
@@ -67,20 +67,23 @@ If more than `capacity` candidates remain after a merge, the smallest are lost. 
 An answer that's marked may still be right, since losses are remembered by sixteenths of `max_span`. If a span lost only readings that were too small to matter, a larger loss in the sixteenth before it can still get it marked.
 
 ## Choosing a capacity
-With n independent random readings in `max_span`, there are about `top * (1 + ln(n / top))` candidates. That's 325 for a day at 1,000 readings a second. Real jolts need more, since they die away, and each reading on the way down is a candidate until the next large jolt. A signal that keeps falling is the worst case. The default `capacity` doesn't grow with `top`.
+With no `capacity`, a recorder gets 512 for a `top` of up to 20. Above that it gets `top` × 512 / 20, rounded up: 538 for 21, and 1,280 for 50. That's meant for a sensor that gives 100 readings a second, so use the table below for a faster one. A `capacity` that you give is used as it is.
+
+With n independent random readings in `max_span`, there are about `top * (1 + ln(n / top))` candidates. That's 325 for a day at 1,000 readings a second. Real jolts need more, since they die away, and each reading on the way down is a candidate until the next large jolt. A signal that keeps falling is the worst case.
 
 Short spans suffer first when there's too little room. These are the shares of incomplete answers in 30 hours of simulated road, with a `max_span` of a day, and a bump every ten seconds or so that dies away over a second.
 
 | Readings a second | `top` | `capacity` | Last second | Last minute | Last hour |
 |-|-|-|-|-|-|
-| 100 | 20 | 512 | none | none | none |
+| 100 | 20 | 512, the default | none | none | none |
+| 100 | 50 | 1,280, the default | none | none | none |
 | 100 | 50 | 512 | 94% | 11% | none |
 | 200 | 20 | 512 | 5% | none | none |
 | 1,000 | 20 | 512 | 93% | 2% | none |
 | 1,000 | 20 | 1,536 | none | none | none |
 
 ## Memory and speed
-A recorder takes 16 bytes for each unit of `capacity`, and under 2.4 KB more. The allocator may round the array up by as much as a quarter, which makes the default recorder 11.6 KB.
+A recorder takes 16 bytes for each unit of `capacity`, and under 2.4 KB more. The allocator may round the array up by as much as a quarter, which makes the default recorder 11.6 KB. With no `capacity`, each unit of `top` above 20 adds about 410 bytes before that rounding, so a `top` of 50 takes 26 KB, and 600 takes 251 KB. It's all allocated when the recorder is made.
 
 For a day at 1,000 readings a second, on one x86-64 core with AVX-512, a reading of noise takes 9 ns on average, and a query 0.2 µs. Flat, rising and falling signals take 5 to 17 ns a reading, and up to 0.6 µs a query. A merge can take time in proportion to the number of candidates, so a falling signal that fills a `capacity` of 131,072 takes 2 µs a reading. To time the defaults: `stet build bench/main.stet -o tmp/bench && tmp/bench`.
 
@@ -101,6 +104,6 @@ Where the proofs stop:
 
 Only tested:
 - The sizes in bytes, by the standard library's estimate, `bytes.memory_size`.
-- Through 30 hours of simulated road, the answer for each second is complete, with the defaults at 100 readings a second, and with a `capacity` of 1,536 at 1,000.
+- Through 30 hours of simulated road, the answer for each second is complete, with the default `capacity` and a `top` of 20 or 50 at 100 readings a second, and with a `capacity` of 1,536 at 1,000.
 
 The expected number of candidates, the rest of the table of capacities and the speeds were worked out or measured by hand. Nothing checks them.

@@ -79,28 +79,40 @@ spec fn is_in_step(kept: Candidates, book: Ledger) -> Bool {
 }
 
 // Makes a recorder that finds the `top` largest readings in any span of up to `max_span`. It has
-// room for `capacity` candidates, at 16 bytes each, and never allocates again. `max_gap` is the
-// longest that it should expect between readings.
+// room for `capacity` candidates, at 16 bytes each, and never allocates again. With no `capacity`,
+// that's 512 for a `top` of up to 20, and more in proportion above that. `max_gap` is the longest
+// that it should expect between readings.
 pub fn Recorder.new(
   max_span: Duration,
   top: Top = 20,
-  capacity: Size = 512,
+  capacity: Size? = none,
   max_gap: Duration? = none,
 ) -> Recorder {
-  require max_span > 0s, capacity >= top, if max_gap is some(gap) { gap > 0s }
+  require max_span > 0s, if max_gap is some(gap) { gap > 0s }
+  require if capacity is some(given) { given >= top }
   claim result.kept.max_span == max_span and result.kept.top == top and result.max_gap == max_gap
-  claim result.kept.capacity() == capacity and result.ledger.history() == []
+  claim result.kept.capacity() == (capacity else default_capacity(top))
+  claim result.ledger.history() == []
   claim every time: Moment { time >= result.newest_time }
 
+  room = capacity else default_capacity(top)
   Recorder {
     pending: Batch.new(),
-    kept: Candidates.new(max_span, top, capacity),
+    kept: Candidates.new(max_span, top, room),
     lost: Losses.new(),
     max_gap,
     newest_time: earliest_time,
     has_readings: false,
-    ledger: proof_only(Ledger { max_span, top, capacity }),
+    ledger: proof_only(Ledger { max_span, top, capacity: room }),
   }
+}
+
+// 512 candidates suit twenty jolts at 100 readings a second.
+fn default_capacity(top: Top) -> Size {
+  claim if top <= 20 { result == 512 } else { 20 * (result - 1) < 512 * top <= 20 * result }
+  claim result >= top
+
+  (max(top, 20) * 512).ceil_div(20)
 }
 
 // Adds a reading. Several may have the same time, and then the one that's added later is the newer.

@@ -1,4 +1,6 @@
 import bytes
+import sim
+import tasks
 
 fn second(n: Int) -> Moment { Moment.from_seconds(n) }
 
@@ -103,6 +105,32 @@ test "a recorder for thousands of readings is complete while it loses only small
   expect recorder.largest(fading.size * 1s, now) is :incomplete(_)
 }
 
+// Each reading is smaller than the last, so they're all candidates, and an overflow leaves it full.
+fn room_in(take recorder: Recorder) -> Int {
+  for at in 0..32 * batch_size { recorder.record(second(at), i32(-at)) }
+  recorder.kept.largest_first().size
+}
+
+test "the default capacity grows with a top of over 20" {
+  (top, room) = each((1, 512), (20, 512), (21, 538), (50, 1280))
+  expect room_in(Recorder.new(24h, top)) == room
+}
+
+test "a capacity that's given is used as it is, and has to be at least top" {
+  capacity = each(50, 512, 2000)
+  expect room_in(Recorder.new(24h, 50, capacity)) == capacity
+
+  sim.allow_panics(1)
+  expect tasks.isolated(() => { _ = Recorder.new(24h, 50, 49) }) fails tasks.StopReport { .. }
+}
+
+test "a top of 600 needs no capacity" {
+  fading = List.filled_by(1000, at => Reading { time: Moment.from_ms(at), value: i32(1000 - at) })
+  var recorder = Recorder.new(24h, top: 600)
+  for next in fading { recorder.record(next.time, next.value) }
+  expect recorder.largest(1m, Moment.from_ms(999)) == :complete(fading[..600].list())
+}
+
 fn bytes_taken(recorder: Recorder) -> Int {
   bytes.memory_size(recorder) else panic("can't be measured")
 }
@@ -115,6 +143,11 @@ test "a recorder of the default size takes under 12 KB, and no more after it ove
   for at in 0..2000 { recorder.record(second(at), i32(-at)) }
   expect recorder.largest(10m, second(2000)) is :incomplete(_)
   expect bytes_taken(recorder) == at_first
+}
+
+test "with no capacity, a larger top takes the memory that README.md says" {
+  (top, kilobytes) = each((50, 26), (600, 251))
+  expect (bytes_taken(Recorder.new(24h, top)) - 1000 * kilobytes).abs() <= 500
 }
 
 test "a recorder takes 16 bytes for each unit of capacity, and under 2.4 KB more" {

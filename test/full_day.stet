@@ -52,6 +52,15 @@ fn check_100_a_second() {
   }
 }
 
+// A capacity of 512 would leave most of these incomplete, so the default has to grow with `top`.
+fn check_top_50() {
+  var recorder = Recorder.new(24h, top: 50), road = Road { rate: 100 }
+  for at in 0..=30h / interval {
+    recorder.record(time_of(at), road.next_value())
+    if at % road.rate == 0 { check_last_second(recorder, time_of(at)) }
+  }
+}
+
 // Each bump now has ten times as many readings on its way down, which is too many for the default.
 fn check_1000_a_second() {
   var recorder = Recorder.new(24h, capacity: 1536), road = Road { rate: 1000 }
@@ -64,5 +73,6 @@ fn check_1000_a_second() {
 
 fn main() {
   check_100_a_second()
+  check_top_50()
   check_1000_a_second()
 }
