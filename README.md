@@ -53,10 +53,10 @@ fn main() {
 
 The gap is measured from the newest reading that was accepted, and a gap of exactly `max_gap` is allowed. So after any longer pause, every reading is refused until you vouch for one. Vouch when you know of the stop some other way, as from the ignition. Vouching for whatever is refused would undo the limit. A vouched reading is still refused if it's before the newest, and it doesn't clear the earlier ones. Queries change nothing, so the limit doesn't apply to them.
 
-The recorder doesn't guess which times are wrong. It still believes these, and a wrong one does the same harm as with no limit:
-- its first reading, whatever its time
-- a reading that you vouch for
-- a jump forward of up to `max_gap`, which shuts out correctly dated readings and queries for that long. Several in a row add up.
+The recorder doesn't guess which times are wrong. It still believes these, and one that's wrongly dated in the future does the same harm as with no limit:
+- Its first reading, whatever its time. If that's wrongly dated far in the past, you'll have to vouch for the next.
+- A reading that you vouch for.
+- A jump forward of up to `max_gap`, which shuts out correctly dated readings and queries for that long. Several in a row add up.
 
 ## How it works
 A reading can never qualify again once `top` later ones are at least as large. Every 64 readings are sorted and merged into an array of candidates. The merge counts how many newer readings have beaten each one, and squeezes out those that are hopeless or have expired.
@@ -88,21 +88,24 @@ A recorder takes 16 bytes for each unit of `capacity`, and under 2.4 KB more. Th
 For a day at 1,000 readings a second, on one x86-64 core with AVX-512, a reading of noise takes 9 ns on average, and a query 0.2 µs. Flat, rising and falling signals take 5 to 17 ns a reading, and up to 0.6 µs a query. A merge can take time in proportion to the number of candidates, so a falling signal that fills a `capacity` of 131,072 takes 2 µs a reading. To time the defaults: `stet build bench/main.stet -o tmp/bench && tmp/bench`.
 
 ## What's proved, and what's tested
-Proved, for any readings, and any `max_span`, `top`, `capacity` and size of `out`:
+Proved, for any readings, and any `max_span`, `top`, `capacity`, `max_gap` and size of `out`:
 - A complete answer is just what sorting every reading in the span gives: largest first, and the newer of two equal ones first. So an answer that an overflow has cost a reading is never marked complete.
 - An answer is incomplete only if an overflow lost a reading of its span. If the answer has as many readings as were asked for, a reading larger than its last must also have been lost, from the span or from the sixteenth of `max_span` before it.
 - An incomplete answer still has only real readings from the span, in order and none twice, and is right as far as the first one that was lost.
 - A reading is dropped only when it has expired, has been beaten `top` times, or is lost to an overflow. It's lost only if the array is full of readings that rank above it and could all still qualify.
 - A merge follows every 64th reading and no other, and leaves no candidate that has expired or has been beaten `top` times.
 - A reading or a query is refused in just the cases above. A refusal gives the right reason, and changes nothing. `largest_into` leaves the rest of `out` as it was.
-- `record` and `largest_into` never allocate.
+- With a `max_gap`, no reading after the first moves the recorder's time on by more than that, unless you vouch for it. One that's refused leaves the recorder just as it was, so it can't affect a later answer.
+- A recorder gets the `capacity` that you give it, or else the default above, which is never less than `top`.
+- `record` and `largest_into` never allocate, and that includes a vouched reading.
 - `record`, `largest` and `largest_into` always end, and no index or sum in the package can go out of range.
 
 Where the proofs stop:
 - They compare the code with a plain model that never forgets a reading, and takes no room in the built program. They take on trust its definitions, such as "sorted", "beaten" and "lost", which are in order.stet and ledger.stet.
-- `Recorder.new` panics on a bad `max_span` or `capacity`, as the table says. It and `largest` allocate, and running out of memory isn't covered.
+- `Recorder.new` panics on a bad `max_span`, `capacity` or `max_gap`, as the table says. It and `largest` allocate, and running out of memory isn't covered.
 
 Only tested:
+- That `max_gap` and vouching don't change which answers are marked: a recorder with a limit answers just as one without does, given the same accepted readings.
 - The sizes in bytes, by the standard library's estimate, `bytes.memory_size`.
 - Through 30 hours of simulated road, the answer for each second is complete, with the default `capacity` and a `top` of 20 or 50 at 100 readings a second, and with a `capacity` of 1,536 at 1,000.
 

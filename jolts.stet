@@ -55,10 +55,12 @@ pub type Recorder {
   claim @ledger.is_sound(@newest_time)
   // The ledger says what the recorder really holds.
   claim @pending.holds(@ledger.waiting) and is_in_step(@kept, @ledger)
-  claim @has_readings == (@ledger.history().size > 0)
-  claim @newest_time == (@ledger.history().last()?.time else earliest_time)
   claim @kept.oldest <= @newest_time
     and every entry in @ledger.waiting { @kept.oldest <= entry.time }
+  // A gap is measured from the newest reading that was accepted, and its limit is positive.
+  claim if @max_gap is some(gap) { gap > 0s }
+  claim @has_readings == (@ledger.history().size > 0)
+  claim @newest_time == (@ledger.history().last()?.time else earliest_time)
   // A merge follows every 64th reading, and no other.
   claim @pending.size == @ledger.history().size % 64
   // The summary stands in for every loss that hasn't expired, and makes none up.
@@ -128,6 +130,11 @@ pub fn Recorder.record(edit self, time: Moment, value: i32, after_stop: Bool = f
   claim if succeeds {
     spec earlier = (old @ledger).history()
     @ledger.history() == earlier + [Entry { number: earlier.size, time, value }]
+  }
+
+  // Whatever the clock says, one reading can't shut out more than `max_gap` of good ones by itself.
+  claim if @max_gap is some(gap) and old @has_readings and not after_stop {
+    @newest_time.micros() - (old @newest_time).micros() <= gap.micros()
   }
 
   // A reading is lost only if the array is still too full once the expired and hopeless have gone.
