@@ -161,30 +161,55 @@ pub fn Recorder.record(edit self, time: Moment, value: i32, after_stop: Bool = f
   proof ledger.reading_keeps_it_sound(@ledger, old @newest_time, time, value)
   @ledger = proof_only(@ledger.after_reading(time, value))
   prove @pending.holds(@ledger.waiting)
-  if not @pending.is_full() { return }
+  if @pending.is_full() {
+    merge_batch(edit @pending, edit @kept, edit @lost, edit @ledger, time)
+  }
+}
 
-  proof batch_can_be_merged(@ledger, time, @kept.oldest)
-  proof merge_follows_ledger(@ledger, time)
-  proof ledger.merge_keeps_it_sound(@ledger, time)
-  proof ledger.merge_loses_no_more_than_it_must(@ledger, time)
-  @kept.merge(@pending.drain_sorted(), time)
-  spec earlier = @ledger.lost
-  spec overflow = @ledger.contenders(time)[@kept.largest_first().size..]
-  @ledger = proof_only(@ledger.after_merge(time))
-  prove @ledger.lost == earlier + overflow
-  prove @kept.overflow() == as_candidates(overflow, @ledger.merged)
-  prove is_in_step(@kept, @ledger)
-  prove every gone in @ledger.lost { gone.time <= time }
-  for done, dropped in @kept.overflow() {
-    invariant covers_all(@lost, earlier + overflow[..done], @kept.max_span, time)
-    invariant @lost.is_made_of(@ledger.lost, @kept.max_span)
+// Moves a full batch into the candidates, and notes any that there's no room for.
+fn merge_batch(
+  edit pending: Batch,
+  edit kept: Candidates,
+  edit lost: Losses,
+  edit book: ProofOnly<Ledger>,
+  now: Moment,
+) {
+  require pending.is_full()
+  proved require book.is_sound(now), pending.holds(book.waiting), is_in_step(kept, book)
+  proved require kept.oldest <= now, every entry in book.waiting { kept.oldest <= entry.time }
+  proved require covers_all(lost, book.lost, kept.max_span, now)
+  proved require lost.is_made_of(book.lost, kept.max_span)
+  claim book == (old book).after_merge(now) and book.is_sound(now)
+  claim pending.size == 0 and is_in_step(kept, book) and kept.oldest <= now
+  claim covers_all(lost, book.lost, kept.max_span, now)
+  claim lost.is_made_of(book.lost, kept.max_span)
+  claim every entry in book.kept { book.could_qualify(entry, now) }
+  claim every gone in book.lost[(old book).lost.size..] {
+    book.could_qualify(gone, now) and book.has_no_room_for(gone, now)
+  }
+
+  proof batch_can_be_merged(book, now, kept.oldest)
+  proof merge_follows_ledger(book, now)
+  proof ledger.merge_keeps_it_sound(book, now)
+  proof ledger.merge_loses_no_more_than_it_must(book, now)
+  kept.merge(pending.drain_sorted(), now)
+  spec earlier = book.lost
+  spec overflow = book.contenders(now)[kept.largest_first().size..]
+  book = proof_only(book.after_merge(now))
+  prove book.lost == earlier + overflow
+  prove kept.overflow() == as_candidates(overflow, book.merged)
+  prove is_in_step(kept, book)
+  prove every gone in book.lost { gone.time <= now }
+  for done, dropped in kept.overflow() {
+    invariant covers_all(lost, earlier + overflow[..done], kept.max_span, now)
+    invariant lost.is_made_of(book.lost, kept.max_span)
 
     prove dropped.reading() == overflow[done].reading()
-    prove any gone in @ledger.lost {
-      gone.reading() == dropped.reading() and gone.is_in(@kept.max_span, time)
+    prove any gone in book.lost {
+      gone.reading() == dropped.reading() and gone.is_in(kept.max_span, now)
     }
 
-    @lost.add(dropped.reading(), @kept.max_span, time, proof_only(@ledger.lost))
+    lost.add(dropped.reading(), kept.max_span, now, proof_only(book.lost))
   }
 }
 
