@@ -3,6 +3,9 @@
 // A reading can never be among the `top` largest again once `top` later ones are at least as large.
 // So readings are sorted in small batches and merged into an array of candidates, and each merge
 // counts how often a candidate has been beaten, and squeezes out the hopeless ones.
+//
+// With a `settle`, only each jolt's peak gets a place in the batch. The merges and the queries
+// treat those peaks as they would any readings.
 
 pub module
 
@@ -42,15 +45,18 @@ pub Refusal is Shown {
 }
 
 pub type Recorder {
+  // With a `settle`, this ends with the latest jolt's peak so far.
   pending: Batch,
   kept: Candidates,
   lost: Losses,
   max_gap: Duration?,
+  settle: Duration?,
   // This is `earliest_time` until there's a reading, but a reading may have that time too.
   newest_time: Moment,
   has_readings: Bool,
   ledger: ProofOnly<Ledger>,
-} where pending.size < batch_size
+}
+  claim @pending.size < batch_size or @settle is not none
   // A reading is dropped only when it has expired, been beaten `top` times, or been lost.
   claim @ledger.is_sound(@newest_time)
   // The ledger says what the recorder really holds.
@@ -83,14 +89,17 @@ spec fn is_in_step(kept: Candidates, book: Ledger) -> Bool {
 // Makes a recorder that finds the `top` largest readings in any span of up to `max_span`. It has
 // room for `capacity` candidates, at 16 bytes each, and never allocates again. With no `capacity`,
 // that's 512 for a `top` of up to 20, and more in proportion above that. `max_gap` is the longest
-// that it should expect between readings.
+// that it should expect between readings. `settle` is how long a jolt rings after its peak. With
+// one, readings are grouped into jolts, and only their peaks are kept and ranked.
 pub fn Recorder.new(
   max_span: Duration,
   top: Top = 20,
   capacity: Size? = none,
   max_gap: Duration? = none,
+  settle: Duration? = none,
 ) -> Recorder {
   require max_span > 0s, if max_gap is some(gap) { gap > 0s }
+  require if settle is some(ringing) { ringing > 0s }
   require if capacity is some(given) { given >= top }
   claim result.kept.max_span == max_span and result.kept.top == top and result.max_gap == max_gap
   claim result.kept.capacity() == (capacity else default_capacity(top))
@@ -103,6 +112,7 @@ pub fn Recorder.new(
     kept: Candidates.new(max_span, top, room),
     lost: Losses.new(),
     max_gap,
+    settle,
     newest_time: earliest_time,
     has_readings: false,
     ledger: proof_only(Ledger { max_span, top, capacity: room }),
@@ -120,6 +130,9 @@ fn default_capacity(top: Top) -> Size {
 // Adds a reading. Several may have the same time, and then the one that's added later is the newer.
 // One that's more than `max_gap` after the newest is refused, unless the caller vouches for it
 // with `after_stop`, as the first reading after a real stop.
+//
+// With a `settle`, a reading that's less than that after the latest jolt's peak joins that jolt,
+// and becomes its peak if it's at least as large. Any other starts a new jolt.
 pub fn Recorder.record(edit self, time: Moment, value: i32, after_stop: Bool = false)
     fails Refusal {
   spec is_early = time < old @newest_time
@@ -157,13 +170,34 @@ pub fn Recorder.record(edit self, time: Moment, value: i32, after_stop: Bool = f
   if @is_too_far_ahead(time) and not after_stop { fail :too_far_ahead }
   @newest_time = time
   @has_readings = true
+
+  if joins_latest_jolt(@pending, @settle, time) {
+    if value >= @pending.get(@pending.size - 1).value {
+      @pending.replace_newest(Reading { time, value })
+      @ledger = proof_only(@ledger.after_new_peak(time, value))
+    }
+
+    return
+  }
+
+  // A jolt's peak can rise until the next one starts, so a full batch of jolts has waited for this.
+  if @pending.is_full() {
+    merge_batch(edit @pending, edit @kept, edit @lost, edit @ledger, time)
+  }
+
   @pending.push(Reading { time, value })
   proof ledger.reading_keeps_it_sound(@ledger, old @newest_time, time, value)
   @ledger = proof_only(@ledger.after_reading(time, value))
   prove @pending.holds(@ledger.waiting)
-  if @pending.is_full() {
+  if @pending.is_full() and @settle is none {
     merge_batch(edit @pending, edit @kept, edit @lost, edit @ledger, time)
   }
+}
+
+fn joins_latest_jolt(peaks: Batch, settle: Duration?, time: Moment) -> Bool {
+  settle is some(ringing)
+    and peaks.size > 0
+    and is_within(peaks.get(peaks.size - 1).time, ringing, time)
 }
 
 // Moves a full batch into the candidates, and notes any that there's no room for.
@@ -218,7 +252,8 @@ fn Recorder.is_too_far_ahead(self, time: Moment) -> Bool {
 }
 
 // Returns the `top` largest readings that are less than `span` old at `now`, or all of them if
-// there are fewer. The largest comes first, and the newer of two equal ones.
+// there are fewer. The largest comes first, and the newer of two equal ones. With a `settle`, only
+// the peaks of jolts count, including the latest jolt's peak so far.
 pub fn Recorder.largest(self, span: Duration, now: Moment) -> Answer<List<Reading>> fails Refusal {
   claim fails == (now < @newest_time or span < 0s or span > @kept.max_span)
   claim (fails :before_newest_reading) == (now < @newest_time)

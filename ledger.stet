@@ -28,6 +28,11 @@ pub spec fn Ledger.after_reading(self, time: Moment, value: i32) -> Ledger {
   Ledger { ..self, waiting: @waiting + [Entry { number: @history().size, time, value }] }
 }
 
+// A jolt keeps its number when its peak moves, so it can't beat another twice.
+pub spec fn Ledger.after_new_peak(self, time: Moment, value: i32) -> Ledger {
+  Ledger { ..self, waiting: @waiting[..max(@waiting.size - 1, 0)] }.after_reading(time, value)
+}
+
 // Whether there's a limit and a newest reading, and a time is more than that limit after it.
 pub spec fn Ledger.would_jump(self, time: Moment, max_gap: Duration?) -> Bool {
   max_gap is some(gap)
