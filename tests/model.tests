@@ -1,39 +1,57 @@
-// Compares the package with a model that keeps every reading, and sorts a span to answer for it.
+// Compares the package with a model that keeps every reading, or with a `settle` every jolt's peak,
+// and sorts a span to answer for it.
 import jolts { Answer, Reading, Recorder, Refusal }
 import random
 
-data Entry { reading: Reading, beaten: Int = 0, is_lost: Bool = false }
+data Entry { reading: Reading, is_lost: Bool = false }
 
 data Model {
   max_span: Duration,
   top: Int,
   capacity: Int,
   max_gap: Duration? = none,
+  settle: Duration? = none,
+  newest_time: Moment? = none,
   history: List<Entry> = [],
 }
 
 fn Model.refusal(self, time: Moment, is_vouched: Bool) -> Refusal? {
-  newest = try @history.last()
-  gap = time.micros() - newest.reading.time.micros()
+  newest = try @newest_time
+  gap = time.micros() - newest.micros()
   if gap < 0 { return :before_newest_reading }
   if is_vouched { return none }
   if @max_gap is some(limit) and gap > limit.micros() { return :too_far_ahead }
   none
 }
 
-// README.md says that a merge follows every 64th reading, and that an overflow loses the smallest.
+// A merge follows every 64th reading. With a `settle`, it follows every 64th jolt, which ends when
+// the next one starts.
 fn Model.record(edit self, time: Moment, value: i32) {
-  for edit entry in @history {
-    if value >= entry.reading.value { entry.beaten += 1 }
+  @newest_time = time
+  entry = Entry { reading: Reading { time, value } }
+  if @settle is some(settle) and @history.last()?.reading is some(peak) {
+    if time.micros() < peak.time.micros() + settle.micros() {
+      if value >= peak.value { @history[@history.size - 1] = entry }
+      return
+    }
+
+    if @history.size % 64 == 0 { @merge(time) }
   }
 
-  @history.push(Entry { reading: Reading { time, value } })
-  if @history.size % 64 != 0 { return }
+  @history.push(entry)
+  if @settle is none and @history.size % 64 == 0 { @merge(time) }
+}
 
-  hopeful = @ranked(@max_span, time)
-    .filter(at => { @history[at].beaten < @top and not @history[at].is_lost })
+// README.md says that an overflow loses the smallest.
+fn Model.merge(edit self, now: Moment) {
+  hopeful =
+    @ranked(@max_span, now).filter(at => { not @history[at].is_lost and @times_beaten(at) < @top })
 
   for place, at in hopeful { @history[at].is_lost = place >= @capacity }
+}
+
+fn Model.times_beaten(self, at: Int) -> Int {
+  @history[at + 1..].count(later => later.reading.value >= @history[at].reading.value)
 }
 
 // The positions of a span's readings, largest first, and then newest first. It adds microseconds,
@@ -73,6 +91,11 @@ fn expect_answer(
   now: Moment,
   wanted: Int,
 ) {
+  if model.settle is some(settle) and answer is :complete(listed) | :incomplete(listed) {
+    times = listed.map(jolt => jolt.time).sorted()
+    for at in 1..times.size { expect times[at] - times[at - 1] >= settle }
+  }
+
   all = model.sorted(span, now)
   match answer {
     :complete(found) => expect found == all.first_items(wanted).map(entry => entry.reading)
@@ -195,6 +218,48 @@ test "a wrong clock gets the right refusals, and they leave no trace" (seed: u32
     expect recorder.largest(span, asked_at) == twin.largest(span, asked_at)
     expect_agreement(recorder, model, span, asked_at, rng.below(top + 2))
   }
+}
+
+// The twin has no `settle`, and is offered the same readings.
+test "with a settle, answers agree with sorting the peaks, and refusals are the same" (seed: u32) {
+  var rng = random.new(seed)
+  max_span = [3us, 50us, 333us, 1ms][rng.below(4)]
+  top = [1, 2, 5, 20, 70][rng.below(5)]
+  capacity = top + [0, 1, top, 1000][rng.below(4)]
+  max_gap = if rng.chance(0.5) { none } else { some(3us) }
+  settle = (1 + rng.below(5)) * 1us
+  var recorder = Recorder.new(max_span, top, capacity, max_gap, settle)
+  var twin = Recorder.new(max_span, top, capacity, max_gap)
+  var model = Model { max_span, top, capacity, max_gap, settle }
+
+  var now = Moment.epoch() + [-(1 << 59), -100, (1 << 59) - 1000][rng.below(3)] * 1us
+  var signal = Signal.noise
+  for step in 0..900 {
+    if step == 0 or rng.chance(0.01) { signal = Signal.all[rng.below(Signal.all.size)] }
+    time = now + if rng.chance(0.005) { max_span } else { (rng.below(6) - 1) * 1us }
+    (value, is_vouched) = (signal.value(step, edit rng), rng.chance(0.3))
+    refusal = model.refusal(time, is_vouched)
+    expect offer(edit recorder, time, value, is_vouched) == refusal
+    expect offer(edit twin, time, value, is_vouched) == refusal
+    if refusal is none {
+      model.record(time, value)
+      now = time
+    }
+
+    if not rng.chance(0.05) { continue }
+    span = (rng.below(max_span.micros() + 3) - 1) * 1us
+    asked_at = now + (rng.below(6) - 1) * 1us
+    reason = ask(twin, span, asked_at)
+    expect ask(recorder, span, asked_at) == reason
+    if reason is none {
+      expect_agreement(recorder, model, span, asked_at, rng.below(top + 2))
+    }
+  }
+}
+
+fn ask(recorder: Recorder, span: Duration, now: Moment) -> Refusal? {
+  _ = recorder.largest(span, now) catch reason { return reason }
+  none
 }
 
 fn offer(edit recorder: Recorder, time: Moment, value: i32, after_stop: Bool) -> Refusal? {
