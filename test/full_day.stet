@@ -71,8 +71,51 @@ fn check_1000_a_second() {
   }
 }
 
+// With a `settle`, the readings on the way down take no room, so the default is enough again. Every
+// hour, the answers also have to agree with sorting a list of all the peaks.
+fn check_1000_a_second_as_jolts() {
+  var recorder = Recorder.new(24h, settle: 1s), peaks = List<Reading>(), road = Road { rate: 1000 }
+  for at in 0..=30h / 1ms {
+    (now, value) = (Moment.from_ms(at), road.next_value())
+    recorder.record(now, value)
+    group(edit peaks, Reading { time: now, value })
+    if at % road.rate != 0 { continue }
+
+    for span in [1s, 1m, 1h, 24h] {
+      :complete(found) = recorder.largest(span, now) else panic("{span} at {now} is incomplete")
+      if not are_a_second_apart(found) { panic("{span} at {now} lists a jolt twice") }
+      if at % (1h / 1ms) == 0 and found != largest_peaks(peaks, span, now) {
+        panic("the answer for {span} at {now} is wrong")
+      }
+    }
+  }
+}
+
+fn group(edit peaks: List<Reading>, next: Reading) {
+  if peaks.last() is some(peak) and next.time < peak.time + 1s {
+    if next.value >= peak.value { peaks[peaks.size - 1] = next }
+  } else {
+    peaks.push(next)
+  }
+}
+
+fn largest_peaks(peaks: [Reading], span: Duration, now: Moment) -> List<Reading> {
+  recent = peaks.filter(peak => peak.time + span > now)
+  recent.sorted_by(peak => (peak.value, peak.time)).last_items(20).reversed()
+}
+
+fn are_a_second_apart(found: [Reading]) -> Bool {
+  times = found.map(jolt => jolt.time).sorted()
+  for at in 1..times.size {
+    if times[at] - times[at - 1] < 1s { return false }
+  }
+
+  true
+}
+
 fn main() {
   check_100_a_second()
   check_top_50()
   check_1000_a_second()
+  check_1000_a_second_as_jolts()
 }
