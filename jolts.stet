@@ -15,6 +15,7 @@ part proofs/jolts, proofs/query
 
 import ./batch { Batch, batch_size }
 import ./candidates { Candidates, hopeful, merged, recounted, unexpired }
+import ./grouping { are_apart, is_ringing }
 import ./ledger { Ledger }
 import ./losses { Losses }
 import ./order {
@@ -56,7 +57,9 @@ pub type Recorder {
   has_readings: Bool,
   ledger: ProofOnly<Ledger>,
 }
-  claim @pending.size < batch_size or @settle is not none
+  // What counts is the peak of each jolt, or with no `settle`, every accepted reading.
+  claim @ledger.is_grouped_by(@settle)
+  claim if @settle is some(ringing) { ringing > 0s }
   // A reading is dropped only when it has expired, been beaten `top` times, or been lost.
   claim @ledger.is_sound(@newest_time)
   // The ledger says what the recorder really holds.
@@ -65,10 +68,15 @@ pub type Recorder {
     and every entry in @ledger.waiting { @kept.oldest <= entry.time }
   // A gap is measured from the newest reading that was accepted, and its limit is positive.
   claim if @max_gap is some(gap) { gap > 0s }
-  claim @has_readings == (@ledger.history().size > 0)
-  claim @newest_time == (@ledger.history().last()?.time else earliest_time)
-  // A merge follows every 64th reading, and no other.
-  claim @pending.size == @ledger.history().size % 64
+  claim @has_readings == (@ledger.accepted.size > 0)
+  claim @newest_time == (@ledger.accepted.last()?.time else earliest_time)
+  // A merge follows every 64th reading, and no other. With a `settle`, it follows every 64th jolt,
+  // once the next has started.
+  claim if @settle is not none and @has_readings {
+    @pending.size > 0 and @pending.size - 1 == (@ledger.history().size - 1) % 64
+  } else {
+    @pending.size == @ledger.history().size % 64
+  }
   // The summary stands in for every loss that hasn't expired, and makes none up.
   claim covers_all(@lost, @ledger.lost, @kept.max_span, @newest_time)
   claim @lost.is_made_of(@ledger.lost, @kept.max_span)
@@ -103,7 +111,8 @@ pub fn Recorder.new(
   require if capacity is some(given) { given >= top }
   claim result.kept.max_span == max_span and result.kept.top == top and result.max_gap == max_gap
   claim result.kept.capacity() == (capacity else default_capacity(top))
-  claim result.ledger.history() == []
+  claim result.settle == settle
+  claim result.ledger.accepted == [] and result.ledger.history() == []
   claim every time: Moment { time >= result.newest_time }
 
   room = capacity else default_capacity(top)
@@ -141,8 +150,21 @@ pub fn Recorder.record(edit self, time: Moment, value: i32, after_stop: Bool = f
   claim (fails :before_newest_reading) == is_early and (fails :too_far_ahead) == is_ahead
   claim if succeeds { @newest_time == time } else { identical(self, old self) }
   claim if succeeds {
+    @ledger.accepted == (old @ledger).accepted + [Reading { time, value }]
+  }
+
+  spec joins = is_ringing((old @ledger).history(), old @settle, time)
+  claim if succeeds and not joins {
     spec earlier = (old @ledger).history()
     @ledger.history() == earlier + [Entry { number: earlier.size, time, value }]
+  }
+
+  // A jolt's ringing takes no room, and loses nothing.
+  claim if joins {
+    @pending.size == old @pending.size
+      and identical(@kept, old @kept)
+      and identical(@lost, old @lost)
+      and @ledger.lost == (old @ledger).lost
   }
 
   // Whatever the clock says, one reading can't shut out more than `max_gap` of good ones by itself.
@@ -151,18 +173,21 @@ pub fn Recorder.record(edit self, time: Moment, value: i32, after_stop: Bool = f
   }
 
   // A reading is lost only if the array is still too full once the expired and hopeless have gone.
+  // With a `settle`, the merge comes just before the new jolt.
   claim (old @ledger).lost.is_prefix_of(@ledger.lost)
   claim every gone in @ledger.lost[(old @ledger).lost.size..] {
-    @ledger.could_qualify(gone, time) and @ledger.has_no_room_for(gone, time)
+    spec ended = @ledger.ended(@settle)
+    ended.could_qualify(gone, time) and ended.has_no_room_for(gone, time)
   }
 
   // A merge leaves no candidate that has expired or is hopeless.
-  claim if succeeds and @pending.size == 0 {
-    every entry in @ledger.kept { @ledger.could_qualify(entry, time) }
+  claim if succeeds and not joins and @ledger.ended(@settle).waiting.size == 0 {
+    every entry in @ledger.kept { @ledger.ended(@settle).could_qualify(entry, time) }
   }
 
   claim @kept.max_span == old @kept.max_span and @kept.top == old @kept.top
   claim @kept.capacity() == (old @kept).capacity() and @max_gap == old @max_gap
+  claim @settle == old @settle
   claim never allocates
   claim terminates
 
@@ -170,10 +195,13 @@ pub fn Recorder.record(edit self, time: Moment, value: i32, after_stop: Bool = f
   if @is_too_far_ahead(time) and not after_stop { fail :too_far_ahead }
   @newest_time = time
   @has_readings = true
+  proof ledger.time_keeps_it_sound(@ledger, old @newest_time, time, value)
+  @ledger = proof_only(@ledger.after_accepting(time, value))
 
   if joins_latest_jolt(@pending, @settle, time) {
     if value >= @pending.get(@pending.size - 1).value {
       @pending.replace_newest(Reading { time, value })
+      proof ledger.new_peak_keeps_it_sound(@ledger, time, value)
       @ledger = proof_only(@ledger.after_new_peak(time, value))
     }
 
@@ -186,7 +214,7 @@ pub fn Recorder.record(edit self, time: Moment, value: i32, after_stop: Bool = f
   }
 
   @pending.push(Reading { time, value })
-  proof ledger.reading_keeps_it_sound(@ledger, old @newest_time, time, value)
+  proof ledger.reading_keeps_it_sound(@ledger, time, value)
   @ledger = proof_only(@ledger.after_reading(time, value))
   prove @pending.holds(@ledger.waiting)
   if @pending.is_full() and @settle is none {
@@ -267,6 +295,12 @@ pub fn Recorder.largest(self, span: Duration, now: Moment) -> Answer<List<Readin
       and @ledger.is_partial_answer(found, @kept.top, span, now)
   }
 
+  claim if succeeds
+      and result is :complete(found) | :incomplete(found)
+      and @settle is some(ringing) {
+    are_apart(found, ringing)
+  }
+
   claim terminates
 
   var found = List.filled(@kept.top, Reading { time: now, value: 0 })
@@ -296,6 +330,10 @@ pub fn Recorder.largest_into(self, edit out: [Reading], span: Duration, now: Mom
   claim if succeeds and result is :incomplete(size) {
     @ledger.casts_doubt_on(out[..size], count, span, now)
       and @ledger.is_partial_answer(out[..size], count, span, now)
+  }
+
+  claim if succeeds and result is :complete(size) | :incomplete(size) and @settle is some(ringing) {
+    are_apart(out[..size], ringing)
   }
 
   claim never allocates
@@ -339,6 +377,7 @@ pub fn Recorder.largest_into(self, edit out: [Reading], span: Duration, now: Mom
   cutoff = if size == wanted { some(out[size - 1].value) } else { none }
   prove @ledger.kept + @ledger.waiting[..@pending.size] == @ledger.held()
   prove out[..size] == as_readings(best_in(@ledger.held(), wanted, span, now))
+  proof ledger.answer_is_apart(@ledger, @newest_time, @settle, wanted, span, now)
   proof ledger.held_readings_answer(@ledger, @newest_time, wanted, span, now)
   prove if not @lost.could_affect(span, now, cutoff) {
     ledger.no_loss_matters(@ledger, wanted, span, now)

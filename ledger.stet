@@ -2,6 +2,7 @@
 // proofs can see, and is proved to keep in step with it.
 part proofs/ledger, proofs/answers
 
+import ./grouping { is_in_time_order, peaks_of }
 import ./order {
   Entry, as_readings, best_in, could_matter, in_span, is_in_arrival_order, is_ranked, ranking,
 }
@@ -11,7 +12,10 @@ pub spec data Ledger {
   max_span: Duration,
   top: Int,
   capacity: Int,
-  // Every reading so far: those that have been through a merge, and those that wait for the next.
+  // Every reading that wasn't refused.
+  accepted: List<Reading> = [],
+  // The ones that count, which with a `settle` are just the peaks: those that have been through a
+  // merge, and those that wait for the next.
   merged: List<Entry> = [],
   waiting: List<Entry> = [],
   // Of the merged ones, those that are still candidates, and those that an overflow took.
@@ -24,19 +28,36 @@ pub spec fn Ledger.history(self) -> [Entry] { @merged + @waiting }
 // The readings that are still in the recorder's memory.
 pub spec fn Ledger.held(self) -> [Entry] { @kept + @waiting }
 
+pub spec fn Ledger.is_grouped_by(self, settle: Duration?) -> Bool {
+  is_in_time_order(@accepted) and @history() == peaks_of(@accepted, settle)
+}
+
+pub spec fn Ledger.after_accepting(self, time: Moment, value: i32) -> Ledger {
+  Ledger { ..self, accepted: @accepted + [Reading { time, value }] }
+}
+
 pub spec fn Ledger.after_reading(self, time: Moment, value: i32) -> Ledger {
   Ledger { ..self, waiting: @waiting + [Entry { number: @history().size, time, value }] }
 }
 
 // A jolt keeps its number when its peak moves, so it can't beat another twice.
 pub spec fn Ledger.after_new_peak(self, time: Moment, value: i32) -> Ledger {
-  Ledger { ..self, waiting: @waiting[..max(@waiting.size - 1, 0)] }.after_reading(time, value)
+  @without_latest_jolt().after_reading(time, value)
+}
+
+pub spec fn Ledger.without_latest_jolt(self) -> Ledger {
+  Ledger { ..self, waiting: @waiting[..max(@waiting.size - 1, 0)] }
+}
+
+// What a merge goes by. With a `settle`, the latest jolt hasn't ended, since its peak could rise.
+pub spec fn Ledger.ended(self, settle: Duration?) -> Ledger {
+  if settle is none { self } else { @without_latest_jolt() }
 }
 
 // Whether there's a limit and a newest reading, and a time is more than that limit after it.
 pub spec fn Ledger.would_jump(self, time: Moment, max_gap: Duration?) -> Bool {
   max_gap is some(gap)
-    and @history().last() is some(newest)
+    and @accepted.last() is some(newest)
     and time.micros() > newest.time.micros() + gap.micros()
 }
 

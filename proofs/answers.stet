@@ -119,3 +119,29 @@ pub proof fn held_readings_answer(
     right_until_a_loss(book, newest, count, span, now)
   }
 }
+
+// An answer holds different peaks, and any two peaks are apart.
+pub proof fn answer_is_apart(
+  book: Ledger,
+  newest: Moment,
+  settle: Duration?,
+  count: Int,
+  span: Duration,
+  now: Moment,
+) {
+  require book.is_sound(newest), book.is_grouped_by(settle)
+  require if settle is some(ringing) { ringing > 0s }
+
+  spec found = best_in(book.held(), count, span, now)
+  claim if settle is some(ringing) { grouping.are_apart(as_readings(found), ringing) }
+
+  ringing = settle else return
+  grouping.peaks_are_apart(book.accepted, ringing)
+  held_are_among_all(book, newest, span, now)
+  prove every entry in found { book.history().has(entry) }
+  prove every entry in found {
+    0 <= entry.number < book.history().size and book.history()[entry.number] == entry
+  }
+
+  prove is_ranked(found)
+}

@@ -1,0 +1,40 @@
+// What a jolt is. The claims are written in these terms, and none of this is compiled.
+part proofs/grouping
+
+import ./order { Entry, as_readings }
+import ./reading { Reading }
+
+// The peak of each jolt, in order of arrival. With no `settle`, each reading stands alone.
+pub spec fn peaks_of(readings: [Reading], settle: Duration?) -> [Entry] {
+  opaque
+
+  newest = readings.last() else return []
+  peaks = peaks_of(readings[..readings.size - 1], settle)
+  if not is_ringing(peaks, settle, newest.time) { return with_peak(peaks, newest) }
+  latest = peaks.size - 1
+  if newest.value >= peaks[latest].value { with_peak(peaks[..latest], newest) } else { peaks }
+}
+
+// Whether a time is less than `settle` after the latest jolt's peak.
+pub spec fn is_ringing(peaks: [Entry], settle: Duration?, time: Moment) -> Bool {
+  settle is some(ringing) and peaks.last() is some(peak) and peak.is_in(ringing, time)
+}
+
+spec fn with_peak(peaks: [Entry], peak: Reading) -> [Entry] {
+  peaks + [Entry { number: peaks.size, time: peak.time, value: peak.value }]
+}
+
+// Whether any two of these are at least `settle` apart.
+pub spec fn are_apart(jolts: [Reading], settle: Duration) -> Bool {
+  every j in 0..jolts.size {
+    every i in 0..j {
+      (jolts[j].time.micros() - jolts[i].time.micros()).abs() >= settle.micros()
+    }
+  }
+}
+
+pub spec fn is_in_time_order(readings: [Reading]) -> Bool {
+  every j in 0..readings.size {
+    every i in 0..j { readings[i].time <= readings[j].time }
+  }
+}
