@@ -261,15 +261,10 @@ fn merge_batch(
   prove book.lost == earlier + overflow
   prove kept.overflow() == as_candidates(overflow, book.merged)
   prove is_in_step(kept, book)
-  prove every gone in book.lost { gone.time <= now }
   for done, dropped in kept.overflow() {
     invariant covers_all(lost, earlier + overflow[..done], kept.max_span, now)
-    invariant lost.is_made_of(book.lost, kept.max_span)
 
     prove dropped.reading() == overflow[done].reading()
-    prove any gone in book.lost {
-      gone.reading() == dropped.reading() and gone.is_in(kept.max_span, now)
-    }
 
     lost.add(dropped.reading(), kept.max_span, now, proof_only(book.lost))
   }

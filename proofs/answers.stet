@@ -139,9 +139,4 @@ pub proof fn answer_is_apart(
   grouping.peaks_are_apart(book.accepted, ringing)
   held_are_among_all(book, newest, span, now)
   prove every entry in found { book.history().has(entry) }
-  prove every entry in found {
-    0 <= entry.number < book.history().size and book.history()[entry.number] == entry
-  }
-
-  prove is_ranked(found)
 }

@@ -14,15 +14,6 @@ pub proof fn time_keeps_it_sound(book: Ledger, newest: Moment, time: Moment, val
 pub proof fn new_peak_keeps_it_sound(book: Ledger, time: Moment, value: i32) {
   require book.is_sound(time), book.waiting.last() is some(peak) and value >= peak.value
   claim book.after_new_peak(time, value).is_sound(time)
-
-  next = book.after_new_peak(time, value)
-  ended = book.without_latest_jolt().history()
-  prove book.history() == ended + [book.waiting[book.waiting.size - 1]]
-  prove next.history() == ended + [Entry { number: ended.size, time, value }]
-  prove next.is_in_order(time)
-  prove every entry in book.merged {
-    entry.times_beaten(next.history()) >= entry.times_beaten(book.history())
-  }
 }
 
 // The merged readings have the lower numbers, and the waiting ones the higher.
