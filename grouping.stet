@@ -1,8 +1,13 @@
-// What a jolt is. The claims are written in these terms, and none of this is compiled.
+// What a jolt is, and which readings count. The claims are written in these terms, and none of this
+// is compiled.
 part proofs/grouping
 
 import ./order { Entry, as_readings }
 import ./reading { Reading }
+
+pub spec fn reaching(readings: [Reading], floor: i32) -> [Reading] {
+  readings.filter(reading => reading.value >= floor)
+}
 
 // The peak of each jolt, in order of arrival. With no `settle`, each reading stands alone.
 pub spec fn peaks_of(readings: [Reading], settle: Duration?) -> [Entry] {

@@ -5,7 +5,7 @@
 // counts how often a candidate has been beaten, and squeezes out the hopeless ones.
 //
 // With a `settle`, only each jolt's peak gets a place in the batch. The merges and the queries
-// treat those peaks as they would any readings.
+// treat those peaks as they would any readings. A reading below the `floor` gets no place at all.
 
 pub module
 
@@ -52,13 +52,16 @@ pub type Recorder {
   lost: Losses,
   max_gap: Duration?,
   settle: Duration?,
+  // With no `floor`, this is the smallest i32, which every reading reaches.
+  floor: i32,
   // This is `earliest_time` until there's a reading, but a reading may have that time too.
   newest_time: Moment,
   has_readings: Bool,
   ledger: ProofOnly<Ledger>,
 }
-  // What counts is the peak of each jolt, or with no `settle`, every accepted reading.
-  claim @ledger.is_grouped_by(@settle)
+  // What counts is the peak of each jolt, or with no `settle`, every accepted reading, as long as
+  // it reaches the `floor`.
+  claim @ledger.is_grouped_by(@settle, @floor)
   claim if @settle is some(ringing) { ringing > 0s }
   // A reading is dropped only when it has expired, been beaten `top` times, or been lost.
   claim @ledger.is_sound(@newest_time)
@@ -70,9 +73,9 @@ pub type Recorder {
   claim if @max_gap is some(gap) { gap > 0s }
   claim @has_readings == (@ledger.accepted.size > 0)
   claim @newest_time == (@ledger.accepted.last()?.time else earliest_time)
-  // A merge follows every 64th reading, and no other. With a `settle`, it follows every 64th jolt,
-  // once the next has started.
-  claim if @settle is not none and @has_readings {
+  // A merge follows every 64th reading that counts, and no other. With a `settle`, it follows every
+  // 64th such jolt, once the next has started.
+  claim if @settle is not none and @ledger.history().size > 0 {
     @pending.size > 0 and @pending.size - 1 == (@ledger.history().size - 1) % 64
   } else {
     @pending.size == @ledger.history().size % 64
@@ -98,13 +101,15 @@ spec fn is_in_step(kept: Candidates, book: Ledger) -> Bool {
 // room for `capacity` candidates, at 16 bytes each, and never allocates again. With no `capacity`,
 // that's 512 for a `top` of up to 20, and more in proportion above that. `max_gap` is the longest
 // that it should expect between readings. `settle` is how long a jolt rings after its peak. With
-// one, readings are grouped into jolts, and only their peaks are kept and ranked.
+// one, readings are grouped into jolts, and only their peaks are kept and ranked. `floor` is the
+// smallest value that's worth reporting, and nothing below it is kept.
 pub fn Recorder.new(
   max_span: Duration,
   top: Top = 20,
   capacity: Size? = none,
   max_gap: Duration? = none,
   settle: Duration? = none,
+  floor: i32? = none,
 ) -> Recorder {
   require max_span > 0s, if max_gap is some(gap) { gap > 0s }
   require if settle is some(ringing) { ringing > 0s }
@@ -112,6 +117,10 @@ pub fn Recorder.new(
   claim result.kept.max_span == max_span and result.kept.top == top and result.max_gap == max_gap
   claim result.kept.capacity() == (capacity else default_capacity(top))
   claim result.settle == settle
+  claim every value: i32 {
+    (value < result.floor) == (floor is some(given) and value < given)
+  }
+
   claim result.ledger.accepted == [] and result.ledger.history() == []
   claim every time: Moment { time >= result.newest_time }
 
@@ -122,6 +131,7 @@ pub fn Recorder.new(
     lost: Losses.new(),
     max_gap,
     settle,
+    floor: floor else i32.min_value(),
     newest_time: earliest_time,
     has_readings: false,
     ledger: proof_only(Ledger { max_span, top, capacity: room }),
@@ -142,6 +152,8 @@ fn default_capacity(top: Top) -> Size {
 //
 // With a `settle`, a reading that's less than that after the latest jolt's peak joins that jolt,
 // and becomes its peak if it's at least as large. Any other starts a new jolt.
+//
+// A reading below the `floor` isn't kept, but its time is checked and noted like any other's.
 pub fn Recorder.record(edit self, time: Moment, value: i32, after_stop: Bool = false)
     fails Refusal {
   spec is_early = time < old @newest_time
@@ -154,7 +166,8 @@ pub fn Recorder.record(edit self, time: Moment, value: i32, after_stop: Bool = f
   }
 
   spec joins = is_ringing((old @ledger).history(), old @settle, time)
-  claim if succeeds and not joins {
+  spec takes_a_place = value >= old @floor and not joins
+  claim if succeeds and takes_a_place {
     spec earlier = (old @ledger).history()
     @ledger.history() == earlier + [Entry { number: earlier.size, time, value }]
   }
@@ -165,6 +178,14 @@ pub fn Recorder.record(edit self, time: Moment, value: i32, after_stop: Bool = f
       and identical(@kept, old @kept)
       and identical(@lost, old @lost)
       and @ledger.lost == (old @ledger).lost
+  }
+
+  // A reading below the `floor` changes nothing that an answer or its mark is worked out from.
+  claim if value < @floor {
+    identical(@pending, old @pending)
+      and identical(@kept, old @kept)
+      and identical(@lost, old @lost)
+      and @ledger == Ledger { ..old @ledger, accepted: @ledger.accepted }
   }
 
   // Whatever the clock says, one reading can't shut out more than `max_gap` of good ones by itself.
@@ -181,13 +202,13 @@ pub fn Recorder.record(edit self, time: Moment, value: i32, after_stop: Bool = f
   }
 
   // A merge leaves no candidate that has expired or is hopeless.
-  claim if succeeds and not joins and @ledger.ended(@settle).waiting.size == 0 {
+  claim if succeeds and takes_a_place and @ledger.ended(@settle).waiting.size == 0 {
     every entry in @ledger.kept { @ledger.ended(@settle).could_qualify(entry, time) }
   }
 
   claim @kept.max_span == old @kept.max_span and @kept.top == old @kept.top
   claim @kept.capacity() == (old @kept).capacity() and @max_gap == old @max_gap
-  claim @settle == old @settle
+  claim @settle == old @settle and @floor == old @floor
   claim never allocates
   claim terminates
 
@@ -197,6 +218,10 @@ pub fn Recorder.record(edit self, time: Moment, value: i32, after_stop: Bool = f
   @has_readings = true
   proof ledger.time_keeps_it_sound(@ledger, old @newest_time, time, value)
   @ledger = proof_only(@ledger.after_accepting(time, value))
+
+  // Grouping can do without it too. It can't displace a peak that counts, and any jolt that it
+  // would start has its peak moved by the first reading that does count.
+  if value < @floor { return }
 
   if joins_latest_jolt(@pending, @settle, time) {
     if value >= @pending.get(@pending.size - 1).value {
@@ -276,7 +301,8 @@ fn Recorder.is_too_far_ahead(self, time: Moment) -> Bool {
 
 // Returns the `top` largest readings that are less than `span` old at `now`, or all of them if
 // there are fewer. The largest comes first, and the newer of two equal ones. With a `settle`, only
-// the peaks of jolts count, including the latest jolt's peak so far.
+// the peaks of jolts count, including the latest jolt's peak so far. Nothing below the `floor`
+// does.
 pub fn Recorder.largest(self, span: Duration, now: Moment) -> Answer<List<Reading>> fails Refusal {
   claim fails == (now < @newest_time or span < 0s or span > @kept.max_span)
   claim (fails :before_newest_reading) == (now < @newest_time)
@@ -372,7 +398,7 @@ pub fn Recorder.largest_into(self, edit out: [Reading], span: Duration, now: Mom
   cutoff = if size == wanted { some(out[size - 1].value) } else { none }
   prove @ledger.kept + @ledger.waiting[..@pending.size] == @ledger.held()
   prove out[..size] == as_readings(best_in(@ledger.held(), wanted, span, now))
-  proof ledger.answer_is_apart(@ledger, @newest_time, @settle, wanted, span, now)
+  proof ledger.answer_is_apart(@ledger, @newest_time, @settle, @floor, wanted, span, now)
   proof ledger.held_readings_answer(@ledger, @newest_time, wanted, span, now)
   prove if not @lost.could_affect(span, now, cutoff) {
     ledger.no_loss_matters(@ledger, wanted, span, now)

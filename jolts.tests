@@ -136,7 +136,8 @@ fn bytes_taken(recorder: Recorder) -> Int {
 }
 
 test "a recorder of the default size takes under 12 KB, and no more after it overflows" {
-  var recorder = Recorder.new(24h, settle: each(none, some(1s)))
+  var recorder =
+    Recorder.new(24h, settle: each(none, some(1s)), floor: each(none, some(i32(-1900))))
   at_first = bytes_taken(recorder)
   expect at_first < 12_000
 

@@ -2,7 +2,7 @@
 // proofs can see, and is proved to keep in step with it.
 part proofs/ledger, proofs/answers
 
-import ./grouping { is_in_time_order, peaks_of }
+import ./grouping { is_in_time_order, peaks_of, reaching }
 import ./order {
   Entry, as_readings, best_in, could_matter, in_span, is_in_arrival_order, is_ranked, ranking,
 }
@@ -14,8 +14,8 @@ pub spec data Ledger {
   capacity: Int,
   // Every reading that wasn't refused.
   accepted: List<Reading> = [],
-  // The ones that count, which with a `settle` are just the peaks: those that have been through a
-  // merge, and those that wait for the next.
+  // The ones that count, which reach the `floor`, and with a `settle` are just the peaks: those
+  // that have been through a merge, and those that wait for the next.
   merged: List<Entry> = [],
   waiting: List<Entry> = [],
   // Of the merged ones, those that are still candidates, and those that an overflow took.
@@ -28,8 +28,8 @@ pub spec fn Ledger.history(self) -> [Entry] { @merged + @waiting }
 // The readings that are still in the recorder's memory.
 pub spec fn Ledger.held(self) -> [Entry] { @kept + @waiting }
 
-pub spec fn Ledger.is_grouped_by(self, settle: Duration?) -> Bool {
-  is_in_time_order(@accepted) and @history() == peaks_of(@accepted, settle)
+pub spec fn Ledger.is_grouped_by(self, settle: Duration?, floor: i32) -> Bool {
+  is_in_time_order(@accepted) and @history() == peaks_of(reaching(@accepted, floor), settle)
 }
 
 pub spec fn Ledger.after_accepting(self, time: Moment, value: i32) -> Ledger {

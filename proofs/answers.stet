@@ -125,18 +125,19 @@ pub proof fn answer_is_apart(
   book: Ledger,
   newest: Moment,
   settle: Duration?,
+  floor: i32,
   count: Int,
   span: Duration,
   now: Moment,
 ) {
-  require book.is_sound(newest), book.is_grouped_by(settle)
+  require book.is_sound(newest), book.is_grouped_by(settle, floor)
   require if settle is some(ringing) { ringing > 0s }
 
   spec found = best_in(book.held(), count, span, now)
   claim if settle is some(ringing) { grouping.are_apart(as_readings(found), ringing) }
 
   ringing = settle else return
-  grouping.peaks_are_apart(book.accepted, ringing)
+  grouping.peaks_are_apart(reaching(book.accepted, floor), ringing)
   held_are_among_all(book, newest, span, now)
   prove every entry in found { book.history().has(entry) }
 }
