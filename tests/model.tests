@@ -1,5 +1,5 @@
 // Compares the package with a model that keeps every reading, or with a `settle` every jolt's peak,
-// and sorts a span to answer for it.
+// and sorts a span to answer for it. It applies a `floor` last, where the package applies it first.
 import jolts { Answer, Reading, Recorder, Refusal }
 import random
 
@@ -11,6 +11,7 @@ data Model {
   capacity: Int,
   max_gap: Duration? = none,
   settle: Duration? = none,
+  floor: i32? = none,
   newest_time: Moment? = none,
   history: List<Entry> = [],
 }
@@ -24,22 +25,29 @@ fn Model.refusal(self, time: Moment, is_vouched: Bool) -> Refusal? {
   none
 }
 
-// A merge follows every 64th reading. With a `settle`, it follows every 64th jolt, which ends when
-// the next one starts.
+fn Model.counts(self, value: i32) -> Bool { not (@floor is some(floor) and value < floor) }
+
+fn Model.has_whole_batches(self) -> Bool {
+  @history.count(entry => @counts(entry.reading.value)) % 64 == 0
+}
+
+// A merge follows every 64th reading that counts. With a `settle`, it follows every 64th such jolt,
+// just before the next one comes to count.
 fn Model.record(edit self, time: Moment, value: i32) {
   @newest_time = time
   entry = Entry { reading: Reading { time, value } }
   if @settle is some(settle) and @history.last()?.reading is some(peak) {
-    if time.micros() < peak.time.micros() + settle.micros() {
+    joins = time.micros() < peak.time.micros() + settle.micros()
+    has_counted = joins and @counts(peak.value)
+    if @counts(value) and not has_counted and @has_whole_batches() { @merge(time) }
+    if joins {
       if value >= peak.value { @history[@history.size - 1] = entry }
       return
     }
-
-    if @history.size % 64 == 0 { @merge(time) }
   }
 
   @history.push(entry)
-  if @settle is none and @history.size % 64 == 0 { @merge(time) }
+  if @settle is none and @counts(value) and @has_whole_batches() { @merge(time) }
 }
 
 // README.md says that an overflow loses the smallest.
@@ -62,6 +70,7 @@ fn Model.ranked(self, span: Duration, now: Moment) -> List<Int> {
     .filter(at => @history[at].reading.time.micros() + span.micros() > now.micros())
     .sorted_by(at => (@history[at].reading.value, at))
     .reversed()
+    .filter(at => @counts(@history[at].reading.value))
 }
 
 fn Model.sorted(self, span: Duration, now: Moment) -> List<Entry> {
@@ -252,6 +261,50 @@ test "with a settle, answers agree with sorting the peaks, and refusals are the 
     reason = ask(twin, span, asked_at)
     expect ask(recorder, span, asked_at) == reason
     if reason is none {
+      expect_agreement(recorder, model, span, asked_at, rng.below(top + 2))
+    }
+  }
+}
+
+// One twin has no `floor`, and is offered the same readings. The other never meets the noise.
+test "with a floor, answers agree with sorting and leaving out, and noise leaves no trace" (
+  seed: u32,
+) {
+  var rng = random.new(seed)
+  max_span = [3us, 50us, 333us, 5ms][rng.below(4)]
+  top = [1, 2, 5, 20, 70][rng.below(5)]
+  capacity = top + [0, 1, top, 1000][rng.below(4)]
+  max_gap = if rng.chance(0.5) { none } else { some(3us) }
+  settle = if rng.chance(0.4) { none } else { some((1 + rng.below(5)) * 1us) }
+  floor = [i32(-900), -100, 0, 2, 50][rng.below(5)]
+  var recorder = Recorder.new(max_span, top, capacity, max_gap, settle, floor)
+  var unfiltered = Recorder.new(max_span, top, capacity, max_gap, settle)
+  var prefiltered = Recorder.new(max_span, top, capacity, settle: settle)
+  var model = Model { max_span, top, capacity, max_gap, settle, floor }
+
+  var now = Moment.epoch() + [-(1 << 59), -100, (1 << 59) - 2000][rng.below(3)] * 1us
+  var signal = Signal.noise
+  for step in 0..1200 {
+    if step == 0 or rng.chance(0.01) { signal = Signal.all[rng.below(Signal.all.size)] }
+    time = now + if rng.chance(0.005) { max_span } else { (rng.below(6) - 1) * 1us }
+    value = if rng.chance(0.2) { floor - i32(rng.below(3)) } else { signal.value(step, edit rng) }
+    is_vouched = rng.chance(0.3)
+    refusal = model.refusal(time, is_vouched)
+    expect offer(edit recorder, time, value, is_vouched) == refusal
+    expect offer(edit unfiltered, time, value, is_vouched) == refusal
+    if refusal is none {
+      model.record(time, value)
+      if value >= floor { prefiltered.record(time, value) }
+      now = time
+    }
+
+    if not rng.chance(0.05) { continue }
+    span = (rng.below(max_span.micros() + 3) - 1) * 1us
+    asked_at = now + (rng.below(6) - 1) * 1us
+    reason = ask(unfiltered, span, asked_at)
+    expect ask(recorder, span, asked_at) == reason
+    if reason is none {
+      expect recorder.largest(span, asked_at) == prefiltered.largest(span, asked_at)
       expect_agreement(recorder, model, span, asked_at, rng.below(top + 2))
     }
   }
