@@ -72,9 +72,11 @@ fn check_1000_a_second() {
 }
 
 // With a `settle`, the readings on the way down take no room, so the default is enough again. Every
-// hour, the answers also have to agree with sorting a list of all the peaks.
-fn check_1000_a_second_as_jolts() {
-  var recorder = Recorder.new(24h, settle: 1s), peaks = List<Reading>(), road = Road { rate: 1000 }
+// hour, the answers also have to agree with sorting a list of all the peaks, and leaving out any
+// that are below the `floor`.
+fn check_1000_a_second_as_jolts(floor: i32?) {
+  var recorder = Recorder.new(24h, settle: 1s, floor: floor)
+  var peaks = List<Reading>(), road = Road { rate: 1000 }
   for at in 0..=30h / 1ms {
     (now, value) = (Moment.from_ms(at), road.next_value())
     recorder.record(now, value)
@@ -84,7 +86,7 @@ fn check_1000_a_second_as_jolts() {
     for span in [1s, 1m, 1h, 24h] {
       :complete(found) = recorder.largest(span, now) else panic("{span} at {now} is incomplete")
       if not are_a_second_apart(found) { panic("{span} at {now} lists a jolt twice") }
-      if at % (1h / 1ms) == 0 and found != largest_peaks(peaks, span, now) {
+      if at % (1h / 1ms) == 0 and found != largest_peaks(peaks, floor, span, now) {
         panic("the answer for {span} at {now} is wrong")
       }
     }
@@ -99,9 +101,11 @@ fn group(edit peaks: List<Reading>, next: Reading) {
   }
 }
 
-fn largest_peaks(peaks: [Reading], span: Duration, now: Moment) -> List<Reading> {
+fn largest_peaks(peaks: [Reading], floor: i32?, span: Duration, now: Moment) -> List<Reading> {
   recent = peaks.filter(peak => peak.time + span > now)
-  recent.sorted_by(peak => (peak.value, peak.time)).last_items(20).reversed()
+  var largest = recent.sorted_by(peak => (peak.value, peak.time)).last_items(20).reversed()
+  if floor is some(smallest) { largest.retain(peak => peak.value >= smallest) }
+  largest
 }
 
 fn are_a_second_apart(found: [Reading]) -> Bool {
@@ -117,5 +121,6 @@ fn main() {
   check_100_a_second()
   check_top_50()
   check_1000_a_second()
-  check_1000_a_second_as_jolts()
+  check_1000_a_second_as_jolts(floor: none)
+  check_1000_a_second_as_jolts(floor: 500)
 }
