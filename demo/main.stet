@@ -1,10 +1,13 @@
 // A truck drives for an hour on a rough road, and hits three potholes, each of which rings for a
-// while. The office then asks for its hardest jolts in a few spans.
+// while. The office then asks for its hardest jolts in a few spans, and wants none of the noise.
 import jolts { Recorder }
 import random
 
 const interval = 100ms
 const ringing_time = 800ms
+
+// The road's noise stays below 600, and the floor is a little above that.
+const floor: i32 = 800
 
 // How far into the trip each one is, and its peak in thousandths of a g.
 const potholes = Map<Duration, i32>.of_pairs([(12m, 3400), (51m, 2100), (58m, 2100)])
@@ -29,11 +32,12 @@ fn print_hardest(recorder: Recorder, span: Duration, now: Moment) {
     }
   }
 
+  if hardest.is_empty() { Console.print("  (none)") }
   for jolt in hardest { Console.print("  {jolt.time}  {jolt.value} mg") }
 }
 
 fn main() {
-  var recorder = Recorder.new(1h, top: 4, settle: 1s), road = random.new(1)
+  var recorder = Recorder.new(1h, top: 4, settle: 1s, floor: floor), road = random.new(1)
   departure = Moment.from_seconds(1_800_000_000)
   for tick in 1..=1h / interval {
     elapsed = tick * interval

@@ -7,17 +7,16 @@ fn output() -> Text {
   stdout.out.utf8_lossy()
 }
 
-test "each span begins with its potholes" {
-  printed = output()
+test "each span lists its potholes, and nothing else" {
   deepest = "  2027-01-15T08:12:00.000Z  3400 mg\n"
   tied = "  2027-01-15T08:58:00.000Z  2100 mg\n  2027-01-15T08:51:00.000Z  2100 mg\n"
-  expect printed.starts_with("In the last 60 min:\n{deepest}{tied}")
-  expect printed.contains("In the last 10 min:\n{tied}")
+  expect output()
+    == "In the last 60 min:\n{deepest}{tied}In the last 10 min:\n{tied}In the last 1 min:\n  (none)\n"
 }
 
 test "each pothole rings above the road's noise, but is listed once in each span that it's in" {
   for hit, peak in potholes {
-    expect ringing_at(hit + 300ms) is some(echo) and 600 < echo < peak
+    expect ringing_at(hit + 300ms) is some(echo) and floor < echo < peak
   }
 
   printed = output()
