@@ -309,6 +309,7 @@ pub fn Recorder.largest(self, span: Duration, now: Moment) -> Answer<List<Readin
   claim if fails and now >= @newest_time { fails :span_out_of_range }
   claim if succeeds and result is :complete(found) {
     found == @ledger.true_answer(@kept.top, span, now)
+      and found == @ledger.cut_by_hand(@settle, @floor, @kept.top, span, now)
   }
 
   claim if succeeds and result is :incomplete(found) {
@@ -320,6 +321,10 @@ pub fn Recorder.largest(self, span: Duration, now: Moment) -> Answer<List<Readin
       and result is :complete(found) | :incomplete(found)
       and @settle is some(ringing) {
     are_apart(found, ringing)
+  }
+
+  claim if succeeds and result is :complete(found) | :incomplete(found) {
+    every listed in found { listed.value >= @floor }
   }
 
   claim terminates
@@ -346,6 +351,7 @@ pub fn Recorder.largest_into(self, edit out: [Reading], span: Duration, now: Mom
 
   claim if succeeds and result is :complete(size) {
     out[..size] == @ledger.true_answer(count, span, now)
+      and out[..size] == @ledger.cut_by_hand(@settle, @floor, count, span, now)
   }
 
   claim if succeeds and result is :incomplete(size) {
@@ -355,6 +361,10 @@ pub fn Recorder.largest_into(self, edit out: [Reading], span: Duration, now: Mom
 
   claim if succeeds and result is :complete(size) | :incomplete(size) and @settle is some(ringing) {
     are_apart(out[..size], ringing)
+  }
+
+  claim if succeeds and result is :complete(size) | :incomplete(size) {
+    every listed in out[..size] { listed.value >= @floor }
   }
 
   claim never allocates
@@ -399,6 +409,7 @@ pub fn Recorder.largest_into(self, edit out: [Reading], span: Duration, now: Mom
   prove @ledger.kept + @ledger.waiting[..@pending.size] == @ledger.held()
   prove out[..size] == as_readings(best_in(@ledger.held(), wanted, span, now))
   proof ledger.answer_is_apart(@ledger, @newest_time, @settle, @floor, wanted, span, now)
+  proof ledger.floor_can_come_first(@ledger, @newest_time, @settle, @floor, wanted, span, now)
   proof ledger.held_readings_answer(@ledger, @newest_time, wanted, span, now)
   prove if not @lost.could_affect(span, now, cutoff) {
     ledger.no_loss_matters(@ledger, wanted, span, now)

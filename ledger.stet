@@ -1,10 +1,11 @@
 // A plain model of the recorder, which never forgets a reading. Each Recorder has one that only
 // proofs can see, and is proved to keep in step with it.
-part proofs/ledger, proofs/answers
+part proofs/ledger, proofs/answers, proofs/floor
 
 import ./grouping { is_in_time_order, peaks_of, reaching }
 import ./order {
-  Entry, as_readings, best_in, could_matter, in_span, is_in_arrival_order, is_ranked, ranking,
+  Entry, as_readings, best_in, could_matter, in_span, inserted, is_in_arrival_order, is_ranked,
+  ranking,
 }
 import ./reading { Reading }
 
@@ -123,6 +124,20 @@ pub spec fn Ledger.is_sound(self, now: Moment) -> Bool {
 // The first `count` readings that sorting the whole span gives.
 pub spec fn Ledger.true_answer(self, count: Int, span: Duration, now: Moment) -> [Reading] {
   as_readings(best_in(@history(), count, span, now))
+}
+
+// The same, from every accepted reading, however small: group them, sort the span's peaks, and only
+// then leave out those below the `floor`.
+pub spec fn Ledger.cut_by_hand(
+  self,
+  settle: Duration?,
+  floor: i32,
+  count: Int,
+  span: Duration,
+  now: Moment,
+) -> [Reading] {
+  sorted = as_readings(ranking(in_span(peaks_of(@accepted, settle), span, now)))
+  reaching(sorted, floor).first_items(max(count, 0))
 }
 
 // What an answer promises even when it's marked incomplete.

@@ -1,0 +1,170 @@
+// The recorder leaves out what's below the `floor` first, and then groups and sorts. This is why
+// that gives the same answer as leaving it out last.
+part of ledger
+
+proof fn floor_can_come_before_grouping(readings: [Reading], settle: Duration?, floor: i32) {
+  require is_in_time_order(readings), if settle is some(ringing) { ringing > 0s }
+  claim as_readings(peaks_of(reaching(readings, floor), settle))
+    == reaching(as_readings(peaks_of(readings, settle)), floor)
+
+  newest = readings.last() else return
+  older = readings[..readings.size - 1]
+  floor_can_come_before_grouping(older, settle, floor)
+  (all, counting) = (peaks_of(older, settle), peaks_of(reaching(older, floor), settle))
+  prove readings == older + [newest]
+  prove reaching(readings, floor) == reaching(older, floor) + reaching([newest], floor)
+  grouping_step(older, newest, settle)
+  grouping_step(reaching(older, floor), newest, settle)
+  grouping.peaks_are_real(older, settle)
+  if settle is some(ringing) { grouping.peaks_are_apart(older, ringing) }
+  floor_passes_a_step(as_readings(all), newest, settle, floor)
+}
+
+spec fn after_grouping(peaks: [Reading], newest: Reading, settle: Duration?) -> [Reading] {
+  if settle is some(ringing)
+      and peaks.last() is some(peak)
+      and newest.time.micros() - peak.time.micros() < ringing.micros() {
+    if newest.value >= peak.value { peaks[..peaks.size - 1] + [newest] } else { peaks }
+  } else {
+    peaks + [newest]
+  }
+}
+
+proof fn grouping_step(older: [Reading], newest: Reading, settle: Duration?) {
+  claim as_readings(peaks_of(older + [newest], settle))
+    == after_grouping(as_readings(peaks_of(older, settle)), newest, settle)
+
+  prove (older + [newest])[..older.size] == older
+}
+
+proof fn floor_passes_a_step(peaks: [Reading], newest: Reading, settle: Duration?, floor: i32) {
+  require if settle is some(ringing) {
+    every at in 0..peaks.size - 1 {
+      peaks[at].time.micros() + ringing.micros() <= newest.time.micros()
+    }
+  }
+
+  spec counting = reaching(peaks, floor)
+  claim reaching(after_grouping(peaks, newest, settle), floor)
+    == if newest.value >= floor { after_grouping(counting, newest, settle) } else { counting }
+
+  latest = peaks.last() else return
+  settled = peaks[..peaks.size - 1]
+  prove peaks == settled + [latest]
+  prove counting == reaching(settled, floor) + reaching([latest], floor)
+}
+
+proof fn floor_passes_an_insertion(
+  all: [Entry],
+  counting: [Entry],
+  newest: Entry,
+  renumbered: Entry,
+  floor: i32,
+) {
+  require is_ranked(all), as_readings(counting) == reaching(as_readings(all), floor)
+  require every entry in all { entry.number < newest.number }
+  require newest.reading() == renumbered.reading()
+  require if newest.value >= floor {
+    every entry in counting { entry.number < renumbered.number }
+  }
+
+  claim reaching(as_readings(inserted(all, newest)), floor)
+    == as_readings(if newest.value >= floor { inserted(counting, renumbered) } else { counting })
+
+  at = all.find_where(other => newest.outranks(other)) else all.size
+  (above, below) = (as_readings(all[..at]), as_readings(all[at..]))
+  prove as_readings(all) == above + below
+  prove as_readings(inserted(all, newest)) == above + [newest.reading()] + below
+  prove as_readings(counting) == reaching(above, floor) + reaching(below, floor)
+  prove reaching(as_readings(inserted(all, newest)), floor)
+    == reaching(above, floor) + reaching([newest.reading()], floor) + reaching(below, floor)
+  if newest.value < floor { return }
+
+  // Everything above it counts too, so it goes in at the same place.
+  prove reaching(above, floor) == above
+  prove every other in below { other.value <= newest.value }
+  prove every other in reaching(below, floor) { other.value <= newest.value }
+  prove every k, other in counting { (k < at) == (other.value > newest.value) } by {
+    prove as_readings(counting)[k] == other.reading()
+  }
+
+  prove (counting.find_where(other => renumbered.outranks(other)) else counting.size) == at
+  prove as_readings(counting[..at]) == above
+  prove as_readings(counting[at..]) == reaching(below, floor)
+}
+
+proof fn floor_can_come_before_sorting(
+  all: [Entry],
+  counting: [Entry],
+  floor: i32,
+  span: Duration,
+  now: Moment,
+) {
+  require is_numbered(all), is_numbered(counting)
+  require as_readings(counting) == reaching(as_readings(all), floor)
+  claim as_readings(ranking(in_span(counting, span, now)))
+    == reaching(as_readings(ranking(in_span(all, span, now))), floor)
+
+  newest = all.last() else return
+  older = all[..all.size - 1]
+  prove all == older + [newest]
+  prove as_readings(counting)
+    == reaching(as_readings(older), floor) + reaching([newest.reading()], floor)
+  counts = newest.value >= floor
+  older_counting = if counts { counting[..counting.size - 1] } else { counting }
+  renumbered = if counts { counting[counting.size - 1] } else { newest }
+  prove if counts { counting == older_counting + [renumbered] }
+  floor_can_come_before_sorting(older, older_counting, floor, span, now)
+  order.span_is_ranked(older, span, now)
+  order.span_is_ranked(older_counting, span, now)
+  sorting_step(older, newest, span, now)
+  sorting_step(older_counting, renumbered, span, now)
+  floor_passes_an_insertion(
+    ranking(in_span(older, span, now)),
+    ranking(in_span(older_counting, span, now)),
+    newest,
+    renumbered,
+    floor,
+  )
+}
+
+proof fn sorting_step(older: [Entry], newest: Entry, span: Duration, now: Moment) {
+  spec ranked = ranking(in_span(older, span, now))
+  claim ranking(in_span(older + [newest], span, now))
+    == if newest.is_in(span, now) { inserted(ranked, newest) } else { ranked }
+}
+
+spec fn is_numbered(entries: [Entry]) -> Bool {
+  every at, entry in entries { entry.number == at }
+}
+
+proof fn peaks_are_numbered(readings: [Reading], settle: Duration?) {
+  claim is_numbered(peaks_of(readings, settle))
+
+  if readings.size > 0 { peaks_are_numbered(readings[..readings.size - 1], settle) }
+}
+
+pub proof fn floor_can_come_first(
+  book: Ledger,
+  newest: Moment,
+  settle: Duration?,
+  floor: i32,
+  count: Int,
+  span: Duration,
+  now: Moment,
+) {
+  require book.is_sound(newest), book.is_grouped_by(settle, floor), count >= 0
+  require if settle is some(ringing) { ringing > 0s }
+  claim book.true_answer(count, span, now) == book.cut_by_hand(settle, floor, count, span, now)
+  claim every found in as_readings(best_in(book.held(), count, span, now)) { found.value >= floor }
+
+  floor_can_come_before_grouping(book.accepted, settle, floor)
+  peaks_are_numbered(book.accepted, settle)
+  floor_can_come_before_sorting(peaks_of(book.accepted, settle), book.history(), floor, span, now)
+  held_are_among_all(book, newest, span, now)
+  prove every at, entry in book.history() { entry.value >= floor } by {
+    prove as_readings(book.history())[at] == entry.reading()
+  }
+
+  prove every entry in best_in(book.held(), count, span, now) { book.history().has(entry) }
+}
