@@ -33,10 +33,10 @@ spec fn after_grouping(peaks: [Reading], newest: Reading, settle: Duration?) -> 
 proof fn grouping_step(older: [Reading], newest: Reading, settle: Duration?) {
   claim as_readings(peaks_of(older + [newest], settle))
     == after_grouping(as_readings(peaks_of(older, settle)), newest, settle)
-
-  prove (older + [newest])[..older.size] == older
 }
 
+// Every peak but the latest has settled. So if the latest is left out, a new reading can't join the
+// one before it instead.
 proof fn floor_passes_a_step(peaks: [Reading], newest: Reading, settle: Duration?, floor: i32) {
   require if settle is some(ringing) {
     every at in 0..peaks.size - 1 {
@@ -51,7 +51,6 @@ proof fn floor_passes_a_step(peaks: [Reading], newest: Reading, settle: Duration
   latest = peaks.last() else return
   settled = peaks[..peaks.size - 1]
   prove peaks == settled + [latest]
-  prove counting == reaching(settled, floor) + reaching([latest], floor)
 }
 
 proof fn floor_passes_an_insertion(
@@ -75,7 +74,6 @@ proof fn floor_passes_an_insertion(
   (above, below) = (as_readings(all[..at]), as_readings(all[at..]))
   prove as_readings(all) == above + below
   prove as_readings(inserted(all, newest)) == above + [newest.reading()] + below
-  prove as_readings(counting) == reaching(above, floor) + reaching(below, floor)
   prove reaching(as_readings(inserted(all, newest)), floor)
     == reaching(above, floor) + reaching([newest.reading()], floor) + reaching(below, floor)
   if newest.value < floor { return }
@@ -84,15 +82,10 @@ proof fn floor_passes_an_insertion(
   prove reaching(above, floor) == above
   prove every other in below { other.value <= newest.value }
   prove every other in reaching(below, floor) { other.value <= newest.value }
-  prove every k, other in counting { (k < at) == (other.value > newest.value) } by {
-    prove as_readings(counting)[k] == other.reading()
-  }
-
-  prove (counting.find_where(other => renumbered.outranks(other)) else counting.size) == at
-  prove as_readings(counting[..at]) == above
-  prove as_readings(counting[at..]) == reaching(below, floor)
+  prove every k, other in counting { (k < at) == (other.value > newest.value) }
 }
 
+// Leaving some entries out renumbers the rest, but keeps their order, so ties still fall alike.
 proof fn floor_can_come_before_sorting(
   all: [Entry],
   counting: [Entry],
@@ -107,7 +100,6 @@ proof fn floor_can_come_before_sorting(
 
   newest = all.last() else return
   older = all[..all.size - 1]
-  prove all == older + [newest]
   prove as_readings(counting)
     == reaching(as_readings(older), floor) + reaching([newest.reading()], floor)
   counts = newest.value >= floor
@@ -117,6 +109,8 @@ proof fn floor_can_come_before_sorting(
   floor_can_come_before_sorting(older, older_counting, floor, span, now)
   order.span_is_ranked(older, span, now)
   order.span_is_ranked(older_counting, span, now)
+
+  // Each side's sort is one insertion further on, if the newest is in the span.
   sorting_step(older, newest, span, now)
   sorting_step(older_counting, renumbered, span, now)
   floor_passes_an_insertion(
