@@ -1,5 +1,5 @@
 # jolts
-A Stet package that finds the largest readings in any recent span, in a small and fixed amount of memory. With the defaults and 100 readings a second, under 12 KB gives a truck's twenty largest readings for the last second, the last day, or any span in between. With [a `settle`](#counting-one-pothole-as-one-jolt), it gives the twenty hardest jolts, counting each pothole once. A larger `top` gets more room by itself, and a faster sensor needs a `settle` or [a larger capacity](#choosing-a-capacity).
+A Stet package that finds the largest readings in any recent span, in a small and fixed amount of memory. With the defaults and 100 readings a second, under 12 KB gives a truck's twenty largest readings for the last second, the last day, or any span in between. With [a `settle`](#counting-one-pothole-as-one-jolt), it gives the twenty hardest jolts, counting each pothole once, and [a `floor`](#leaving-out-the-roads-noise) leaves out the road's noise. A larger `top` gets more room by itself, and a faster sensor needs a `settle` or [a larger capacity](#choosing-a-capacity).
 
 Add it with `stet add DIR fleet/jolts`, where DIR is this folder.
 
@@ -25,9 +25,9 @@ demo/main.stet is a longer example: `stet build demo/main.stet -o tmp/demo && tm
 
 | Call | What it does |
 |-|-|
-| `Recorder.new(max_span, top: 20, capacity: none, max_gap: none, settle: none)` | Makes a recorder for the `top` largest readings in spans of up to `max_span`, with room for `capacity` candidates, or [a default that suits `top`](#choosing-a-capacity). `max_gap` is the longest that it should expect between readings. `settle` is how long a jolt rings after its peak. It panics unless `max_span` and any `max_gap` or `settle` are positive, and any `capacity` is at least `top`. |
-| `record(time, value, after_stop: false)` | Adds a reading. It fails with `:before_newest_reading` if `time` is before the newest reading's, and with `:too_far_ahead` if it's more than `max_gap` after it, unless you vouch for it with `after_stop`. Of two with the same time, the one added later is the newer. A value is an i32 and is compared with its sign, so pass a magnitude if both directions count. |
-| `largest(span, now)` | Returns up to `top` readings that are less than `span` old at `now`: largest first, and the newer of two equal ones first. With a `settle`, only the peaks of jolts count. It fails if `span` is negative or over `max_span`, or if `now` is before the newest reading. |
+| `Recorder.new(max_span, top: 20, capacity: none, max_gap: none, settle: none, floor: none)` | Makes a recorder for the `top` largest readings in spans of up to `max_span`, with room for `capacity` candidates, or [a default that suits `top`](#choosing-a-capacity). `max_gap` is the longest that it should expect between readings. `settle` is how long a jolt rings after its peak. `floor` is the smallest value that's worth reporting. It panics unless `max_span` and any `max_gap` or `settle` are positive, and any `capacity` is at least `top`. |
+| `record(time, value, after_stop: false)` | Adds a reading. It fails with `:before_newest_reading` if `time` is before the newest reading's, and with `:too_far_ahead` if it's more than `max_gap` after it, unless you vouch for it with `after_stop`. Of two with the same time, the one added later is the newer. A value is an i32 and is compared with its sign, so pass a magnitude if both directions count. One that's below the `floor` isn't kept, which is no error. |
+| `largest(span, now)` | Returns up to `top` readings that are less than `span` old at `now`: largest first, and the newer of two equal ones first. With a `settle`, only the peaks of jolts count, and with a `floor`, only those that reach it. It fails if `span` is negative or over `max_span`, or if `now` is before the newest reading. |
 | `largest_into(edit out, span, now)` | The same with no allocation. It writes as many of them as fit in `out`, and returns their number. |
 
 ## Counting one pothole as one jolt
@@ -69,7 +69,54 @@ The rule goes only by time and size, so it has limits:
 - Two bumps closer than `settle` can count as one, with the larger peak. At 90 km/h, 1 s is 25 m of road.
 - Ringing that outlasts `settle` counts again, as a smaller jolt.
 - A signal that never falls stays one jolt, for as long as its readings are less than `settle` apart. A stuck sensor gives one jolt, dated at its newest reading.
-- A quiet road's noise makes small jolts, which fill the places that real bumps leave. There's no smallest size, so skip those that are too small to matter to you.
+- A quiet road's noise makes small jolts, which fill the places that real bumps leave. A `floor` leaves them out.
+
+## Leaving out the road's noise
+By default no reading is too small to be listed, so a quiet road fills an answer with noise. With a `floor`, readings below it are passed over:
+
+```stet
+import fleet/jolts { Recorder }
+
+fn main() {
+  var recorder = Recorder.new(24h, settle: 1s, floor: 500)
+  start = Moment.from_seconds(1_800_000_000)
+
+  // A pothole's ringing dips below the floor and comes back. Then there's noise, and a small bump.
+  recorder.record(start, 3400)
+  recorder.record(start + 400ms, 200)
+  recorder.record(start + 800ms, 900)
+  recorder.record(start + 2s, 480)
+  recorder.record(start + 4s, 500)
+
+  // This prints 3400 and then 500. With no floor, it would print the 480 too.
+  match recorder.largest(1m, now: start + 5s) {
+    :complete(hardest) => for jolt in hardest { Console.print("{jolt.time} {jolt.value}") }
+    :incomplete(_) => Console.print("the recorder overflowed, so some jolts may be missing")
+  }
+}
+```
+
+- A reading that equals the `floor` counts. Any i32 can be the `floor`, and it's compared with its sign.
+- A reading below it is never in an answer, takes up no `capacity`, and never gets an answer marked. A span with nothing else has an empty answer, which is complete. The readings that count can still [overflow](#overflow).
+- With a `settle`, a jolt counts if its peak reaches the `floor`. Ringing that dips below it and comes back within `settle` of the peak is still one jolt.
+
+Go on recording everything that the sensor gives. A reading below the `floor` still tells the recorder the time, so a quiet road doesn't run into `max_gap`. For the same reason, it's refused like any other if it's out of order or too far ahead.
+
+### Choosing a floor
+**What's below the `floor` can't be had back later.** It's never stored, and a recorder's `floor` can't be changed. You can always cut a list further, so if in doubt, choose a lower one.
+
+Record some idling and smooth road with no `floor`, and look at the largest reading. Choose a little more than that, and no more than the smallest bump that you'd ever want listed. Go by the noise's largest readings and not its average, since the largest are the ones that get listed. If a parked truck still lists jolts, it's too low.
+
+The [simulated road below](#choosing-a-capacity) has noise from 0 to 299. At 1,000 readings a second with a `settle` of 1 s, the last minute lists this many jolts on average:
+
+| `floor` | Jolts | Of those, noise |
+|-|-|-|
+| none, or 250 | 12.2 | 6.6 |
+| 300 | 5.6 | none |
+| 500 | 5.4 | none |
+| 2,000 | 4.4 | none |
+
+A `floor` doesn't replace a `settle`. Without one, each reading of a pothole's ringing that reaches the `floor` is listed, and takes up room.
 
 ## Surviving a wrong clock
 By default a recorder believes any time that isn't before its newest reading. So one reading that's wrongly dated in the future shuts out readings and queries until that date, and if it's `max_span` ahead, the earlier readings can never be read again. To ride that out, set a `max_gap`:
@@ -102,7 +149,7 @@ The recorder doesn't guess which times are wrong. It still believes these, and o
 ## How it works
 A reading can never qualify again once `top` later ones are at least as large. Every 64 readings are sorted and merged into an array of candidates. The merge counts how many newer readings have beaten each one, and squeezes out those that are hopeless or have expired.
 
-With a `settle`, this section and the next hold with jolts in place of readings. Only a jolt's peak is kept, and setting its other readings aside is no loss. A batch of 64 jolts is merged just before the next jolt starts, once its last peak can't rise any more.
+With a `settle`, this section and the next hold with jolts in place of readings. Only a jolt's peak is kept, and setting its other readings aside is no loss. A batch of 64 jolts is merged just before the next jolt starts, once its last peak can't rise any more. With a `floor`, they hold for the readings or jolts that count, and the others never enter a batch.
 
 ## Overflow
 If more than `capacity` candidates remain after a merge, the smallest are lost. An answer that might have held one of them is `:incomplete`. It still has real readings from the span, in order, and is right as far as the first one that was lost. A span that lost nothing stays `:complete`.
@@ -130,22 +177,24 @@ Short spans suffer first when there's too little room. These are the shares of i
 With a `settle`, only jolts take up room, and their peaks are at least `settle` apart however fast the sensor is. So at 1 s a day has at most 86,400 of them, and on this road a fast sensor needs no more than the default. Jolts that keep getting smaller can still overflow it.
 
 ## Memory and speed
-A recorder takes 16 bytes for each unit of `capacity`, and under 2.4 KB more. The allocator may round the array up by as much as a quarter, which makes the default recorder 11.6 KB, with or without a `settle`. With no `capacity`, each unit of `top` above 20 adds about 410 bytes before that rounding, so a `top` of 50 takes 26 KB, and 600 takes 251 KB. It's all allocated when the recorder is made.
+A recorder takes 16 bytes for each unit of `capacity`, and under 2.4 KB more. The allocator may round the array up by as much as a quarter, which makes the default recorder 11.6 KB, with or without a `settle` or a `floor`. With no `capacity`, each unit of `top` above 20 adds about 410 bytes before that rounding, so a `top` of 50 takes 26 KB, and 600 takes 251 KB. It's all allocated when the recorder is made.
 
 For a day at 1,000 readings a second, on one x86-64 core with AVX-512, a reading of noise takes 9 ns on average, and a query 0.2 µs. Flat, rising and falling signals take 5 to 17 ns a reading, and up to 0.6 µs a query. With a `settle` of 1 s, a reading takes about 2 ns. A merge can take time in proportion to the number of candidates, so a falling signal that fills a `capacity` of 131,072 takes 2 µs a reading. To time the defaults: `stet build bench/main.stet -o tmp/bench && tmp/bench`.
 
 ## What's proved, and what's tested
-Proved, for any readings, and any `max_span`, `top`, `capacity`, `max_gap`, `settle` and size of `out`. With a `settle`, the first five hold with jolts in place of readings, and a merge doesn't count the new jolt that sets it off.
+Proved, for any readings, and any `max_span`, `top`, `capacity`, `max_gap`, `settle`, `floor` and size of `out`. With a `settle`, the first five hold with jolts in place of readings, and a merge doesn't count the new jolt that sets it off. With a `floor`, they hold for the readings or jolts that reach it.
 - A complete answer is just what sorting every reading in the span gives: largest first, and the newer of two equal ones first. So an answer that an overflow has cost a reading is never marked complete.
 - An answer is incomplete only if an overflow lost a reading of its span. If the answer has as many readings as were asked for, a reading larger than its last must also have been lost, from the span or from the sixteenth of `max_span` before it.
 - An incomplete answer still has only real readings from the span, in order and none twice, and is right as far as the first one that was lost.
 - A reading is dropped only when it has expired, has been beaten `top` times, or is lost to an overflow. It's lost only if the array is full of readings that rank above it and could all still qualify.
 - A merge follows every 64th reading and no other, and leaves no candidate that has expired or has been beaten `top` times.
-- With a `settle`, those jolts are just what grouping every accepted reading by the rule above gives. Without one, every accepted reading counts.
+- With a `settle`, those jolts are just what grouping every accepted reading by the rule above gives. Without one, every accepted reading counts. A `floor` leaves out those that are below it, and no others.
+- With a `floor`, a complete answer is just what sorting every reading in the span, or with a `settle` every peak, and then leaving out those below the `floor` gives. No answer, complete or not, has one that's below it.
+- A reading below the `floor` changes nothing but the recorder's time. So it takes no room, sets off no merge, causes no loss and gets no answer marked.
 - Any two jolts in one answer, complete or not, are at least `settle` apart.
 - Every peak is a real reading. For every accepted reading, there's a peak at least as large, which is either later or less than `settle` before it.
 - A reading that joins a jolt takes no room, and causes no loss.
-- A reading or a query is refused in just the cases above, which don't depend on `settle`. A refusal gives the right reason, and changes nothing. `largest_into` leaves the rest of `out` as it was.
+- A reading or a query is refused in just the cases above, which don't depend on `settle` or `floor`. A refusal gives the right reason, and changes nothing. `largest_into` leaves the rest of `out` as it was.
 - With a `max_gap`, no reading after the first moves the recorder's time on by more than that, unless you vouch for it. One that's refused leaves the recorder just as it was, so it can't affect a later answer.
 - A recorder gets the `capacity` that you give it, or else the default above, which is never less than `top`.
 - `record` and `largest_into` never allocate, and that includes a vouched reading.
@@ -158,6 +207,6 @@ Where the proofs stop:
 Only tested:
 - That `max_gap` and vouching don't change which answers are marked: a recorder with a limit answers just as one without does, given the same accepted readings.
 - The sizes in bytes, by the standard library's estimate, `bytes.memory_size`.
-- Through 30 hours of simulated road, the answer for each second is complete, with the default `capacity` and a `top` of 20 or 50 at 100 readings a second, and with a `capacity` of 1,536 at 1,000. With a `settle` of 1 s and the default `capacity` at 1,000, so are the answers each second for the last second, minute, hour and day.
+- Through 30 hours of simulated road, the answer for each second is complete, with the default `capacity` and a `top` of 20 or 50 at 100 readings a second, and with a `capacity` of 1,536 at 1,000. With a `settle` of 1 s and the default `capacity` at 1,000, so are the answers each second for the last second, minute, hour and day, with no `floor` and with one of 500.
 
-The expected number of candidates, the rest of the table of capacities and the speeds were worked out or measured by hand. Nothing checks them.
+The expected number of candidates, the rest of the table of capacities, the table of floors and the speeds were worked out or measured by hand. Nothing checks them.
