@@ -107,8 +107,8 @@ proof fn floor_can_come_before_sorting(
   renumbered = if counts { counting[counting.size - 1] } else { newest }
   prove if counts { counting == older_counting + [renumbered] }
   floor_can_come_before_sorting(older, older_counting, floor, span, now)
-  order.span_is_ranked(older, span, now)
-  order.span_is_ranked(older_counting, span, now)
+  sorted_are_older(older, span, now)
+  sorted_are_older(older_counting, span, now)
 
   // Each side's sort is one insertion further on, if the newest is in the span.
   sorting_step(older, newest, span, now)
@@ -120,6 +120,15 @@ proof fn floor_can_come_before_sorting(
     renumbered,
     floor,
   )
+}
+
+proof fn sorted_are_older(entries: [Entry], span: Duration, now: Moment) {
+  require is_numbered(entries)
+
+  spec ranked = ranking(in_span(entries, span, now))
+  claim is_ranked(ranked), every entry in ranked { entry.number < entries.size }
+
+  order.span_is_ranked(entries, span, now)
 }
 
 proof fn sorting_step(older: [Entry], newest: Entry, span: Duration, now: Moment) {
