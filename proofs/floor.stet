@@ -100,6 +100,8 @@ proof fn floor_can_come_before_sorting(
 
   newest = all.last() else return
   older = all[..all.size - 1]
+
+  // If the newest counts, it's also the last of those that do.
   prove as_readings(counting)
     == reaching(as_readings(older), floor) + reaching([newest.reading()], floor)
   counts = newest.value >= floor
@@ -107,6 +109,8 @@ proof fn floor_can_come_before_sorting(
   renumbered = if counts { counting[counting.size - 1] } else { newest }
   prove if counts { counting == older_counting + [renumbered] }
   floor_can_come_before_sorting(older, older_counting, floor, span, now)
+
+  // On both sides, it wins any tie.
   sorted_are_older(older, span, now)
   sorted_are_older(older_counting, span, now)
 
