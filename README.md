@@ -182,27 +182,33 @@ A recorder takes 16 bytes for each unit of `capacity`, and under 2.4 KB more. Th
 For a day at 1,000 readings a second, on one x86-64 core with AVX-512, a reading of noise takes 9 ns on average, and a query 0.2 µs. Flat, rising and falling signals take 5 to 17 ns a reading, and up to 0.6 µs a query. With a `settle` of 1 s, a reading takes about 2 ns. A merge can take time in proportion to the number of candidates, so a falling signal that fills a `capacity` of 131,072 takes 2 µs a reading. To time the defaults: `stet build bench/main.stet -o tmp/bench && tmp/bench`.
 
 ## What's proved, and what's tested
-Proved, for any readings, and any `max_span`, `top`, `capacity`, `max_gap`, `settle`, `floor` and size of `out`. With a `settle`, the first five hold with jolts in place of readings, and a merge doesn't count the new jolt that sets it off. With a `floor`, they hold for the readings or jolts that reach it.
-- A complete answer is just what sorting every reading in the span gives: largest first, and the newer of two equal ones first. So an answer that an overflow has cost a reading is never marked complete.
-- An answer is incomplete only if an overflow lost a reading of its span. If the answer has as many readings as were asked for, a reading larger than its last must also have been lost, from the span or from the sixteenth of `max_span` before it.
-- An incomplete answer still has only real readings from the span, in order and none twice, and is right as far as the first one that was lost.
-- A reading is dropped only when it has expired, has been beaten `top` times, or is lost to an overflow. It's lost only if the array is full of readings that rank above it and could all still qualify.
-- A merge follows every 64th reading and no other, and leaves no candidate that has expired or has been beaten `top` times.
-- With a `settle`, those jolts are just what grouping every accepted reading by the rule above gives. Without one, every accepted reading counts. A `floor` leaves out those that are below it, and no others.
-- With a `floor`, a complete answer is just what sorting every reading in the span, or with a `settle` every peak, and then leaving out those below the `floor` gives. No answer, complete or not, has one that's below it.
-- A reading below the `floor` changes nothing but the recorder's time. So it takes no room, sets off no merge, causes no loss and gets no answer marked.
+These rules are proved for any readings and any settings, and for both forms of query.
+
+What counts:
+- By default, every accepted reading counts. With a `settle`, just the peaks count, grouped by [the rule above](#counting-one-pothole-as-one-jolt). A `floor` then leaves out those that are below it, and no others.
+- Every peak is a real reading. Grouping never hides a hard hit behind a softer one: for each accepted reading, some peak is at least as large, and isn't `settle` or more before it.
 - Any two jolts in one answer, complete or not, are at least `settle` apart.
-- Every peak is a real reading. For every accepted reading, there's a peak at least as large, which is either later or less than `settle` before it.
-- A reading that joins a jolt takes no room, and causes no loss.
-- A reading or a query is refused in just the cases above, which don't depend on `settle` or `floor`. A refusal gives the right reason, and changes nothing. `largest_into` leaves the rest of `out` as it was.
-- With a `max_gap`, no reading after the first moves the recorder's time on by more than that, unless you vouch for it. One that's refused leaves the recorder just as it was, so it can't affect a later answer.
+- Once a jolt counts, a reading that joins it takes no room and causes no loss. The reading that first brings a jolt up to the `floor` can do both.
+- A reading below the `floor` is never in an answer, takes no room, causes no loss and gets no answer marked. Only its time is noted, so [a wrong clock](#surviving-a-wrong-clock) can still do harm.
+
+Answers and room, where a "reading" is a reading or a peak that counts:
+- A complete answer is just the first `top` that sorting every reading in the span gives, or as many of those as fit in `out`. The largest comes first, and the newer of two equal ones. So an answer that an overflow has cost a reading is never marked complete.
+- An answer is incomplete only if an overflow lost a reading of its span. If the answer is full, a reading larger than its last must also have been lost, from the span or from the sixteenth of `max_span` before it.
+- An incomplete answer still has only real readings from the span, in order and none twice, and is right as far as the first one that was lost.
+- A reading is dropped only when it has expired, when `top` later ones are at least as large, or when it's lost to an overflow. It's lost only if the array is full of readings that rank above it and could all still qualify.
+- A merge follows every 64th reading and no other, and leaves only candidates that could still qualify. With a `settle`, it waits for the next jolt that counts, and leaves that one for the next batch.
 - A recorder gets the `capacity` that you give it, or else the default above, which is never less than `top`.
-- `record` and `largest_into` never allocate, and that includes a vouched reading.
+
+Refusals and safety:
+- A reading or a query is refused in just the cases that the table of calls gives, whatever the `settle` or `floor`. A refusal gives the right reason and changes nothing, so it can't affect a later answer.
+- With a `max_gap`, no reading after the first moves the recorder's time on by more than that, unless you vouch for it.
+- `record` and `largest_into` never allocate, and `largest_into` leaves the rest of `out` as it was.
 - `record`, `largest` and `largest_into` always end, and no index or sum in the package can go out of range.
 
 Where the proofs stop:
-- They compare the code with a plain model that never forgets a reading, and takes no room in the built program. They take on trust its definitions, such as "jolt", "sorted", "beaten" and "lost", which are in grouping.stet, order.stet and ledger.stet.
-- `Recorder.new` panics on a bad `max_span`, `capacity`, `max_gap` or `settle`, as the table says. It and `largest` allocate, and running out of memory isn't covered.
+- "Complete" covers only the readings that were accepted. An answer isn't marked when readings from its span were refused, so keep track of refusals yourself.
+- The proofs compare the code with a plain model that never forgets a reading, and takes no room in the built program. They take on trust its definitions, such as "jolt", "sorted", "beaten" and "lost", which are in grouping.stet, order.stet and ledger.stet.
+- `Recorder.new` panics on a bad `max_span`, `capacity`, `max_gap` or `settle`, as the table says, and on a `top` that isn't from 1 to 2^31. It and `largest` allocate, and running out of memory isn't covered.
 
 Only tested:
 - That `max_gap` and vouching don't change which answers are marked: a recorder with a limit answers just as one without does, given the same accepted readings.
