@@ -1,7 +1,7 @@
 # Notes
 
 ## Open questions
-- Should a reading below the `floor` still be refused when its time is wrong? It's "simply passed over", but rules 6 and 7 make no exception for size. I kept those rules, as rule 16 says. So with no `max_gap`, a small reading that's wrongly dated in the future shuts out later ones, as it does with no `floor`.
+None.
 
 ## Rules that must always hold
 With a `settle`, rules 1 to 4 hold with jolts in place of readings, and a jolt has its peak's value and time. With a `floor`, rules 1 to 4 and 13, and the answer in rule 10, cover just the readings or jolts that count.
