@@ -41,6 +41,16 @@ test "the gap is measured from the newest reading that was accepted" {
   expect recorder.largest(1h, start + 30s) == complete([(30s, 8), (0s, 5)])
 }
 
+test "after a dropout, every reading is refused if none is vouched for" {
+  var recorder = Recorder.new(24h, max_gap: 1m)
+  recorder.record(start, 100)
+  for n in 61..=3660 {
+    expect recorder.record(start + n * 1s, 3400) fails :too_far_ahead
+  }
+
+  expect recorder.largest(1h, start + 3660s) == complete([])
+}
+
 test "vouching excuses one reading from the limit, and from nothing else" {
   var recorder = Recorder.new(24h, max_gap: 1m)
   recorder.record(start, 3400)
