@@ -22,6 +22,7 @@ With a `settle`, rules 1 to 4 hold with jolts in place of readings, and a jolt h
 14. With a `floor`, a reading counts if it's at least that large, compared with its sign, and a jolt counts if its peak does. A complete answer is just what I'd get by sorting every reading in the span, or with a `settle` every peak, and leaving out those below the `floor`. No answer has one of those, and a span with nothing else has an empty answer, which is complete.
 15. A reading below the `floor` takes up no `capacity`, never crowds out one that counts, and never gets an answer marked.
 16. A `floor` never changes which readings or queries are refused, or why. A reading below it is accepted like any other, and becomes the newest, so a quiet road isn't a gap.
+17. If I vouch as README.md shows, and both clocks are right, no dropout gets a reading refused, however long it lasts.
 
 ## Other rules
 - With no `capacity`, a recorder gets 512 for a `top` of up to 20, and `top` × 512 / 20, rounded up, above that.

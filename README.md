@@ -119,32 +119,71 @@ The [simulated road below](#choosing-a-capacity) has noise from 0 to 299. At 1,0
 A `floor` doesn't replace a `settle`. Without one, each reading of a pothole's ringing that reaches the `floor` is listed, and takes up room.
 
 ## Surviving a wrong clock
-By default a recorder believes any time that isn't before its newest reading. So one reading that's wrongly dated in the future shuts out readings and queries until that date, and if it's `max_span` ahead, the earlier readings can never be read again. To ride that out, set a `max_gap`:
+By default a recorder believes any time that isn't before its newest reading. So one reading that's wrongly dated in the future shuts out readings and queries until that date, and if it's `max_span` ahead, the earlier readings can never be read again. To ride that out, set a `max_gap`.
+
+The gap is measured from the newest reading that was accepted, and a gap of exactly `max_gap` is allowed. **After any longer pause, even a short dropout of the sensor, every reading is refused until you vouch for one** with `after_stop`. So it isn't enough to vouch at ignition, and vouching for whatever is refused would undo the limit.
+
+A reading's time alone can't tell a dropout from a wrong clock. So use a second, steady clock, which is never set, to note how long it has been since the last accepted reading. **Vouch for a reading that's dated no more than that long, plus `max_gap`, after the last accepted one.** If both clocks are right, no dropout then gets a reading refused, however long it lasts:
 
 ```stet
 import fleet/jolts { Recorder }
 
+const max_gap = 1m
+
+// What both clocks said at a reading that was accepted.
+data Accepted { time: Moment, steady: Duration }
+
+type Truck { recorder: Recorder = Recorder.new(24h, max_gap: max_gap), last: Accepted? = none }
+
+// `steady` is what the steady clock said when the reading was taken, such as the time since boot.
+fn Truck.record(edit self, time: Moment, value: i32, steady: Duration) {
+  is_vouched = @last is some(last) and time - last.time <= steady - last.steady + max_gap
+  @recorder.record(time, value, after_stop: is_vouched)
+
+  // A refused reading doesn't get this far, and mustn't be noted.
+  @last = Accepted { time, steady }
+}
+
 fn main() {
-  var recorder = Recorder.new(24h, max_gap: 1m)
+  var truck = Truck {}
   start = Moment.from_seconds(1_800_000_000)
-  recorder.record(start, 3400)
+  truck.record(start, 3400, steady: 0s)
 
   // The clock is wrong for one reading. It's refused, and the next is accepted as usual.
-  recorder.record(start + 400 * 24h, 7) catch reason { Console.print("skipped: {reason}") }
-  recorder.record(start + 1s, 250)
+  truck.record(start + 400 * 24h, 7, steady: 1s) catch why { Console.print("skipped: {why}") }
+  truck.record(start + 2s, 250, steady: 2s)
 
-  // The truck was parked for eight hours. Vouch for the first reading after that, and no others.
-  recorder.record(start + 8h, 900, after_stop: true)
-  recorder.record(start + 8h + 1s, 100)
+  // The sensor drops out for 61 s, and the steady clock agrees.
+  truck.record(start + 63s, 2100, steady: 63s)
+
+  // The truck is parked for eight hours.
+  truck.record(start + 8h, 900, steady: 8h)
+
+  // This prints 3400, 2100, 900 and 250.
+  match truck.recorder.largest(24h, now: start + 8h) {
+    :complete(hardest) => for jolt in hardest { Console.print("{jolt.time} {jolt.value}") }
+    :incomplete(_) => Console.print("the recorder overflowed, so some jolts may be missing")
+  }
 }
 ```
 
-The gap is measured from the newest reading that was accepted, and a gap of exactly `max_gap` is allowed. So after any longer pause, every reading is refused until you vouch for one. Vouch when you know of the stop some other way, as from the ignition. Vouching for whatever is refused would undo the limit. A vouched reading is still refused if it's before the newest, and it doesn't clear the earlier ones. Queries change nothing, so the limit doesn't apply to them.
+A vouched reading is still refused if it's before the newest, and it doesn't clear the earlier ones. Queries change nothing, so `max_gap` doesn't apply to them.
+
+### The limits of this rule
+If the readings' times get more than `max_gap` ahead of the steady clock, counting from the last accepted reading, they're refused for as long as they stay so far ahead. Waiting doesn't cure that, and it can happen to readings whose times are right:
+- **The steady clock stands still while the device sleeps.** A sleep of over `max_gap` then looks like a wrong clock, and loses the whole trip after it. `Clock.monotonic()` may be such a clock. Use one that counts sleep, such as `unix.Process.read_clock(:since_boot)`, which gives nanoseconds.
+- The readings' clock is put right by more than `max_gap` forward, as when it first gets the date after booting.
+- A reading is accepted that's dated over `max_gap` too early. The first can be, and so can one after a dropout. A reading that waited in a queue does the same, unless you read the steady clock when it was taken.
+- The two clocks drift apart during one long pause. At 50 parts in a million, a minute takes two weeks.
+
+If you learn of one of these some other way, as when the device wakes, vouch for the next reading too, and note its two times as usual.
 
 The recorder doesn't guess which times are wrong. It still believes these, and one that's wrongly dated in the future does the same harm as with no limit:
-- Its first reading, whatever its time. If that's wrongly dated far in the past, you'll have to vouch for the next.
-- A reading that you vouch for.
+- Its first reading, whatever its time.
+- A reading that you vouch for. By the rule above, that's at most `max_gap` ahead of the steady clock.
 - A jump forward of up to `max_gap`, which shuts out correctly dated readings and queries for that long. Several in a row add up.
+
+Nor does the rule help with a clock that's set back, whose readings are refused until it reaches the newest one's time.
 
 ## How it works
 A reading can never qualify again once `top` later ones are at least as large. Every 64 readings are sorted and merged into an array of candidates. The merge counts how many newer readings have beaten each one, and squeezes out those that are hopeless or have expired.
@@ -212,6 +251,7 @@ Where the proofs stop:
 
 Only tested:
 - That `max_gap` and vouching don't change which answers are marked: a recorder with a limit answers just as one without does, given the same accepted readings.
+- [The rule for vouching](#surviving-a-wrong-clock), as it's shown here, on generated dropouts and wrong times. It's in examples/vouching.stet.
 - The sizes in bytes, by the standard library's estimate, `bytes.memory_size`.
 - Through 30 hours of simulated road, the answer for each second is complete, with the default `capacity` and a `top` of 20 or 50 at 100 readings a second, and with a `capacity` of 1,536 at 1,000. With a `settle` of 1 s and the default `capacity` at 1,000, so are the answers each second for the last second, minute, hour and day, with no `floor` and with one of 500.
 
