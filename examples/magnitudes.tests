@@ -1,0 +1,19 @@
+import jolts { Reading }
+import system { FakeLog, FakeStdout }
+
+const t = Moment.from_seconds(1_800_000_000)
+
+test "the example lists its downward hits" {
+  var stdout = FakeStdout.new()
+  code = with Console = edit stdout, Log = FakeLog.new() { main() }
+  expect code == 0
+  expect stdout.out.utf8_lossy()
+    == "2027-01-15T08:00:05.000Z 2147483647\n2027-01-15T08:00:00.000Z 9000\n"
+}
+
+test "values that are passed straight in are compared with their sign" {
+  var recorder = Recorder.new(24h, settle: 1s, floor: 500)
+  sensor: [(Duration, i32)] = [(0s, -9000), (50ms, 600), (2s, -499), (5s, -2_147_483_648)]
+  for (after, value) in sensor { recorder.record(t + after, value) }
+  expect recorder.largest(1m, t + 6s) == :complete([Reading { time: t + 50ms, value: 600 }])
+}
