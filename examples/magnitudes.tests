@@ -17,3 +17,22 @@ test "values that are passed straight in are compared with their sign" {
   for (after, value) in sensor { recorder.record(t + after, value) }
   expect recorder.largest(1m, t + 6s) == :complete([Reading { time: t + 50ms, value: 600 }])
 }
+
+fn listed_for(value: i32) -> List<i32> {
+  var recorder = Recorder.new(24h, floor: 0)
+  recorder.record(t, magnitude(value))
+  :complete(hardest) = recorder.largest(1m, t) else panic("one reading can't overflow")
+  hardest.map(jolt => jolt.value)
+}
+
+type Strength = i32 where it >= 0
+
+test "a hit of any strength is listed as that, whichever way it goes" (strength: Strength) {
+  expect listed_for(strength) == [strength]
+  expect listed_for(-strength) == [strength]
+}
+
+test "both ends of the range are listed as the largest value" {
+  most = i32.max_value()
+  expect listed_for(each(i32.min_value(), -most, most)) == [most]
+}

@@ -7,5 +7,8 @@ fn as_shown(source: Str) -> Text {
 }
 
 const vouching: Str = embed "../examples/vouching.stet"
+const magnitudes: Str = embed "../examples/magnitudes.stet"
 
-test "README.md shows the way to vouch that's tested" { expect readme.contains(as_shown(vouching)) }
+test "README.md shows the examples just as they're tested" {
+  expect readme.contains(as_shown(each(vouching, magnitudes)))
+}
