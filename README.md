@@ -9,6 +9,8 @@ import fleet/jolts { Recorder }
 fn main() {
   var recorder = Recorder.new(24h)
   start = Moment.from_seconds(1_800_000_000)
+
+  // These are magnitudes. If your sensor gives negative values too, see the next section.
   recorder.record(start, 3400)
   recorder.record(start + 30m, 250)
   recorder.record(start + 35m, 2100)
@@ -26,9 +28,36 @@ demo/main.stet is a longer example: `stet build demo/main.stet -o tmp/demo && tm
 | Call | What it does |
 |-|-|
 | `Recorder.new(max_span, top: 20, capacity: none, max_gap: none, settle: none, floor: none)` | Makes a recorder for the `top` largest readings in spans of up to `max_span`, with room for `capacity` candidates, or [a default that suits `top`](#choosing-a-capacity). `max_gap` is the longest that it should expect between readings. `settle` is how long a jolt rings after its peak. `floor` is the smallest value that's worth reporting. It panics unless `max_span` and any `max_gap` or `settle` are positive, and any `capacity` is at least `top`. |
-| `record(time, value, after_stop: false)` | Adds a reading. It fails with `:before_newest_reading` if `time` is before the newest reading's, and with `:too_far_ahead` if it's more than `max_gap` after it, unless you vouch for it with `after_stop`. Of two with the same time, the one added later is the newer. A value is an i32 and is compared with its sign, so pass a magnitude if both directions count. One that's below the `floor` isn't kept, which is no error. |
+| `record(time, value, after_stop: false)` | Adds a reading. It fails with `:before_newest_reading` if `time` is before the newest reading's, and with `:too_far_ahead` if it's more than `max_gap` after it, unless you vouch for it with `after_stop`. Of two with the same time, the one added later is the newer. A value is an i32 and is compared with its sign, so [pass a magnitude](#a-sensor-that-swings-both-ways) if both directions count. One that's below the `floor` isn't kept, which is no error. |
 | `largest(span, now)` | Returns up to `top` readings that are less than `span` old at `now`: largest first, and the newer of two equal ones first. With a `settle`, only the peaks of jolts count, and with a `floor`, only those that reach it. It fails if `span` is negative or over `max_span`, or if `now` is before the newest reading. |
 | `largest_into(edit out, span, now)` | The same with no allocation. It writes as many of them as fit in `out`, and returns their number. |
+
+## A sensor that swings both ways
+**Values are compared with their sign,** so a downward hit of −9000 ranks below a rebound of 600, and a `floor` of 500 passes over it. If both directions count, record each value's magnitude:
+
+```stet
+import fleet/jolts { Recorder }
+
+// The most negative i32 has no positive twin, so it becomes the largest positive one.
+fn magnitude(value: i32) -> i32 { i32.of(value.abs()) else i32.max_value() }
+
+fn main() {
+  var recorder = Recorder.new(24h, settle: 1s, floor: 500)
+  start = Moment.from_seconds(1_800_000_000)
+
+  // A hard hit downward, its rebound, some noise, and the most negative value that there is.
+  sensor: [(Duration, i32)] = [(0s, -9000), (50ms, 600), (2s, -499), (5s, -2_147_483_648)]
+  for (after, value) in sensor { recorder.record(start + after, magnitude(value)) }
+
+  // This prints 2147483647 and then 9000. Without `magnitude`, it would print 600 alone.
+  match recorder.largest(1m, now: start + 6s) {
+    :complete(hardest) => for jolt in hardest { Console.print("{jolt.time} {jolt.value}") }
+    :incomplete(_) => Console.print("the recorder overflowed, so some jolts may be missing")
+  }
+}
+```
+
+An answer then doesn't say which way a hit went. If the sensor doesn't read 0 at rest, as with gravity, subtract that first. The other examples here take their values to be magnitudes already.
 
 ## Counting one pothole as one jolt
 A pothole rings for a while. By default every reading counts, so one pothole can fill the whole answer. With a `settle`, readings are grouped into jolts, and an answer gives each jolt once, as its peak's value and time:
@@ -252,6 +281,7 @@ Where the proofs stop:
 Only tested:
 - That `max_gap` and vouching don't change which answers are marked: a recorder with a limit answers just as one without does, given the same accepted readings.
 - [The rule for vouching](#surviving-a-wrong-clock), as it's shown here, on generated dropouts and wrong times. It's in examples/vouching.stet.
+- [Recording magnitudes](#a-sensor-that-swings-both-ways), as it's shown here, on generated values and both ends of the range. It's in examples/magnitudes.stet.
 - The sizes in bytes, by the standard library's estimate, `bytes.memory_size`.
 - Through 30 hours of simulated road, the answer for each second is complete, with the default `capacity` and a `top` of 20 or 50 at 100 readings a second, and with a `capacity` of 1,536 at 1,000. With a `settle` of 1 s and the default `capacity` at 1,000, so are the answers each second for the last second, minute, hour and day, with no `floor` and with one of 500.
 

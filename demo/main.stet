@@ -1,5 +1,6 @@
 // A truck drives for an hour on a rough road, and hits three potholes, each of which rings for a
 // while. The office then asks for its hardest jolts in a few spans, and wants none of the noise.
+// This sensor gives magnitudes. For one that swings both ways, see examples/magnitudes.stet.
 import jolts { Recorder }
 import random
 
