@@ -1,4 +1,6 @@
 // Holds README.md to what the other tests check, since callers copy what it shows.
+import jolts { Recorder }
+
 const readme: Str = embed "../README.md"
 
 // An example as a user would write it, who has added the package as fleet/jolts.
@@ -11,4 +13,19 @@ const magnitudes: Str = embed "../examples/magnitudes.stet"
 
 test "README.md shows the examples just as they're tested" {
   expect readme.contains(as_shown(each(vouching, magnitudes)))
+}
+
+// The part of README.md from a heading up to the next one.
+fn section(title: Str) -> Text {
+  rest = readme.cut_text("# {title}\n").1 else panic("README.md has no section called {title}")
+  rest.cut_text("\n#").0
+}
+
+test "a new recorder calls the last day empty and complete, and README.md warns of that" {
+  now = Moment.from_seconds(1_800_000_000)
+  expect Recorder.new(24h).largest(24h, now) == :complete([])
+
+  warning = section(each("jolts", "Surviving a wrong clock"))
+  expect warning.contains("lives only in memory")
+  expect warning.contains("says nothing of the time before it was made")
 }
