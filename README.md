@@ -1,6 +1,8 @@
 # jolts
 A Stet package that finds the largest readings in any recent span, in a small and fixed amount of memory. With the defaults and 100 readings a second, under 12 KB gives a truck's twenty largest readings for the last second, the last day, or any span in between. With [a `settle`](#counting-one-pothole-as-one-jolt), it gives the twenty hardest jolts, counting each pothole once, and [a `floor`](#leaving-out-the-roads-noise) leaves out the road's noise. A larger `top` gets more room by itself, and a faster sensor needs a `settle` or [a larger capacity](#choosing-a-capacity).
 
+**A recorder lives only in memory,** and can't be saved, so a restart loses all of its readings. A new one says that the last day is empty and complete, since "complete" says nothing of the time before it was made.
+
 Add it with `stet add DIR fleet/jolts`, where DIR is this folder.
 
 ```stet
@@ -185,7 +187,7 @@ fn main() {
   // The sensor drops out for 61 s, and the steady clock agrees.
   truck.record(start + 63s, 2100, steady: 63s)
 
-  // The truck is parked for eight hours.
+  // The truck is parked for eight hours, and this program runs all through the stop.
   truck.record(start + 8h, 900, steady: 8h)
 
   // This prints 3400, 2100, 900 and 250.
@@ -195,6 +197,8 @@ fn main() {
   }
 }
 ```
+
+**The parked truck keeps its 3400 only because the program never stopped.** A recorder lives only in memory, and "complete" says nothing of the time before it was made. If the device is switched off with the engine, the next trip's recorder starts by saying that the last 24 hours are empty and complete. So note when you made it, and tell the office if a span reaches back before that.
 
 A vouched reading is still refused if it's before the newest, and it doesn't clear the earlier ones. Queries change nothing, so `max_gap` doesn't apply to them.
 
@@ -274,7 +278,7 @@ Refusals and safety:
 - `record`, `largest` and `largest_into` always end, and no index or sum in the package can go out of range.
 
 Where the proofs stop:
-- "Complete" covers only the readings that were accepted. An answer isn't marked when readings from its span were refused, so keep track of refusals yourself.
+- "Complete" covers only the readings that this recorder accepted. An answer isn't marked when readings from its span were refused, or came before the recorder was made, so keep track of both yourself.
 - The proofs compare the code with a plain model that never forgets a reading, and takes no room in the built program. They take on trust its definitions, such as "jolt", "sorted", "beaten" and "lost", which are in grouping.stet, order.stet and ledger.stet.
 - `Recorder.new` panics on a bad `max_span`, `capacity`, `max_gap` or `settle`, as the table says, and on a `top` that isn't from 1 to 2^31. It and `largest` allocate, and running out of memory isn't covered.
 

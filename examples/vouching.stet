@@ -28,7 +28,7 @@ fn main() {
   // The sensor drops out for 61 s, and the steady clock agrees.
   truck.record(start + 63s, 2100, steady: 63s)
 
-  // The truck is parked for eight hours.
+  // The truck is parked for eight hours, and this program runs all through the stop.
   truck.record(start + 8h, 900, steady: 8h)
 
   // This prints 3400, 2100, 900 and 250.
