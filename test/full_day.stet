@@ -1,6 +1,6 @@
 // Runs over a day of rough road through recorders of the sizes that README.md suggests.
 import jolts { Reading, Recorder }
-import random
+import ./road { Road }
 
 const interval = 10ms
 
@@ -17,16 +17,6 @@ fn plain_largest(values: [i32], count: Int) -> List<Reading> {
   }
 
   best
-}
-
-// A bump comes every ten seconds or so, and dies away over about a second, under the road's noise.
-type Road { rate: Int, rng: random.Rng = random.new(7), ringing: Int = 0 }
-
-fn Road.next_value(edit self) -> i32 {
-  fade = @rate / 5
-  bump = if @rng.chance(0.1 / F64(@rate)) { @rng.below(8000) } else { 0 }
-  @ringing = @ringing * (fade - 1) / fade + bump
-  i32(@ringing + @rng.below(300))
 }
 
 // The last second's readings are among the smallest candidates, so it's the first span to suffer.
@@ -59,6 +49,24 @@ fn check_top_50() {
     recorder.record(time_of(at), road.next_value())
     if at % road.rate == 0 { check_last_second(recorder, time_of(at)) }
   }
+}
+
+// The defaults don't suit every road. Either more room or a `settle` cures that.
+fn check_long_ringing() {
+  if incomplete_seconds(Recorder.new(24h)) <= 24h / 1s / 4 { panic("the defaults should overflow") }
+  if incomplete_seconds(Recorder.new(24h, capacity: 1024)) > 0 { panic("1,024 is too little room") }
+  if incomplete_seconds(Recorder.new(24h, settle: 3s)) > 0 { panic("a settle of 3 s is no cure") }
+}
+
+// How many of a day's seconds have an incomplete answer, if bumps ring three times as long.
+fn incomplete_seconds(take recorder: Recorder) -> Int {
+  var road = Road { rate: 100, ring_seconds: 3 }, count = 0
+  for at in 0..=24h / interval {
+    recorder.record(time_of(at), road.next_value())
+    if at % road.rate == 0 and recorder.largest(1s, time_of(at)) is :incomplete(_) { count += 1 }
+  }
+
+  count
 }
 
 // Each bump now has ten times as many readings on its way down, which is too many for the default.
@@ -120,6 +128,7 @@ fn are_a_second_apart(found: [Reading]) -> Bool {
 fn main() {
   check_100_a_second()
   check_top_50()
+  check_long_ringing()
   check_1000_a_second()
   check_1000_a_second_as_jolts(floor: none)
   check_1000_a_second_as_jolts(floor: 500)

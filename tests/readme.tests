@@ -29,3 +29,7 @@ test "a new recorder calls the last day empty and complete, and README.md warns 
   expect warning.contains("lives only in memory")
   expect warning.contains("says nothing of the time before it was made")
 }
+
+test "README.md opens by saying that the defaults depend on the road" {
+  expect section("jolts").contains("depends on the road")
+}
