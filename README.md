@@ -1,5 +1,7 @@
 # jolts
-A Stet package that finds the largest readings in any recent span, in a small and fixed amount of memory. With the defaults and 100 readings a second, under 12 KB gives a truck's twenty largest readings for the last second, the last day, or any span in between. With [a `settle`](#counting-one-pothole-as-one-jolt), it gives the twenty hardest jolts, counting each pothole once, and [a `floor`](#leaving-out-the-roads-noise) leaves out the road's noise. A larger `top` gets more room by itself, and a faster sensor needs a `settle` or [a larger capacity](#choosing-a-capacity).
+A Stet package that finds the largest readings in any recent span, in a small and fixed amount of memory. With the defaults, under 12 KB gives a truck's twenty largest readings. With [a `settle`](#counting-one-pothole-as-one-jolt), it gives the twenty hardest jolts, counting each pothole once, and [a `floor`](#leaving-out-the-roads-noise) leaves out the road's noise.
+
+**Whether the defaults have enough room depends on the road.** On a simulated one whose bumps ring for a second, at 100 readings a second, they cover the last second, the last day, or any span in between. If its bumps ring three times as long, 40% of the answers for the last second are marked incomplete. Such a road, or a faster sensor, needs a `settle` or [a larger capacity](#choosing-a-capacity). A larger `top` gets more room by itself.
 
 **A recorder lives only in memory,** and can't be saved, so a restart loses all of its readings. A new one says that the last day is empty and complete, since "complete" says nothing of the time before it was made.
 
@@ -94,7 +96,7 @@ fn main() {
 A jolt is in a span only if its peak is, so a span that holds only ringing has an empty answer. The latest jolt counts at once, with its peak so far. A query never ends it, so a later answer may show the same jolt with a later peak. Refusals still go by the newest accepted reading, whether or not it's a peak, and a vouched reading is grouped like any other.
 
 ### Choosing a settle
-Look at the readings from your hardest pothole, and time how long they take to sink from the peak into the road's noise. Choose a little more than that, and less than the time between two bumps that you want listed apart. It depends on the truck and the sensor's mounting, and not on the readings a second. The simulated road below rings for about a second, and 1 s suits it. If answers often have a smaller jolt just over `settle` after a large one, it's too short.
+Look at the readings from your hardest pothole, and time how long they take to sink from the peak into the road's noise. Choose a little more than that, and less than the time between two bumps that you want listed apart. It depends on the truck and the sensor's mounting, and not on the readings a second. For the simulated road below whose bumps ring for about a second, 1 s is enough. If answers often have a smaller jolt just over `settle` after a large one, it's too short.
 
 The rule goes only by time and size, so it has limits:
 - Two bumps closer than `settle` can count as one, with the larger peak. At 90 km/h, 1 s is 25 m of road.
@@ -138,7 +140,7 @@ Go on recording everything that the sensor gives. A reading below the `floor` st
 
 Record some idling and smooth road with no `floor`, and look at the largest reading. Choose a little more than that, and no more than the smallest bump that you'd ever want listed. Go by the noise's largest readings and not its average, since the largest are the ones that get listed. If a parked truck still lists jolts, it's too low.
 
-The [simulated road below](#choosing-a-capacity) has noise from 0 to 299. At 1,000 readings a second with a `settle` of 1 s, the last minute lists this many jolts on average:
+The [simulated road below](#choosing-a-capacity) has noise from 0 to 299. At 1,000 readings a second, with bumps that ring for a second and a `settle` of 1 s, the last minute lists this many jolts on average:
 
 | `floor` | Jolts | Of those, noise |
 |-|-|-|
@@ -229,22 +231,27 @@ If more than `capacity` candidates remain after a merge, the smallest are lost. 
 An answer that's marked may still be right, since losses are remembered by sixteenths of `max_span`. If a span lost only readings that were too small to matter, a larger loss in the sixteenth before it can still get it marked.
 
 ## Choosing a capacity
-With no `capacity`, a recorder gets 512 for a `top` of up to 20. Above that it gets `top` × 512 / 20, rounded up: 538 for 21, and 1,280 for 50. That's meant for a sensor that gives 100 readings a second, so use the table below for a faster one. A `capacity` that you give is used as it is.
+With no `capacity`, a recorder gets 512 for a `top` of up to 20. Above that it gets `top` × 512 / 20, rounded up: 538 for 21, and 1,280 for 50. That's meant for a sensor that gives 100 readings a second, and bumps that ring for about a second. Use the table below for a faster sensor or longer ringing. A `capacity` that you give is used as it is.
 
 With n independent random readings in `max_span`, there are about `top * (1 + ln(n / top))` candidates. That's 325 for a day at 1,000 readings a second. Real jolts need more, since they die away, and each reading on the way down is a candidate until the next large jolt. A signal that keeps falling is the worst case.
 
-Short spans suffer first when there's too little room. These are the shares of incomplete answers in 30 hours of simulated road, with a `max_span` of a day, and a bump every ten seconds or so that dies away over a second.
+Short spans suffer first when there's too little room. These are the shares of incomplete answers in 30 hours of simulated road, with a `max_span` of a day, and a bump every ten seconds or so that rings as it dies away.
 
-| Readings a second | `top` | `capacity` | `settle` | Last second | Last minute | Last hour |
-|-|-|-|-|-|-|-|
-| 100 | 20 | 512, the default | | none | none | none |
-| 100 | 50 | 1,280, the default | | none | none | none |
-| 100 | 50 | 512 | | 94% | 11% | none |
-| 200 | 20 | 512 | | 5% | none | none |
-| 1,000 | 20 | 512 | | 93% | 2% | none |
-| 1,000 | 20 | 1,536 | | none | none | none |
-| 1,000 | 20 | 512, the default | 1 s | none | none | none |
-| 10,000 | 20 | 512, the default | 1 s | none | none | none |
+| Readings a second | A bump rings for | `top` | `capacity` | `settle` | Last second | Last minute | Last hour |
+|-|-|-|-|-|-|-|-|
+| 100 | 1 s | 20 | 512, the default | | none | none | none |
+| 100 | 3 s | 20 | 512, the default | | 40% | under 1% | none |
+| 100 | 3 s | 20 | 1,024 | | none | none | none |
+| 100 | 3 s | 20 | 512, the default | 3 s | none | none | none |
+| 100 | 1 s | 50 | 1,280, the default | | none | none | none |
+| 100 | 1 s | 50 | 512 | | 95% | 11% | none |
+| 200 | 1 s | 20 | 512 | | 5% | none | none |
+| 1,000 | 1 s | 20 | 512 | | 93% | 2% | none |
+| 1,000 | 1 s | 20 | 1,536 | | none | none | none |
+| 1,000 | 1 s | 20 | 512, the default | 1 s | none | none | none |
+| 10,000 | 1 s | 20 | 512, the default | 1 s | none | none | none |
+
+The longer a bump rings, the more room it takes. So the defaults don't suit the road that rings for 3 s, and there are two cures. A `capacity` of 1,024 takes 22 KB, and still ranks every reading. A `settle` as long as the ringing takes no more memory, and lists jolts instead. Try your settings on a day of your own road, and count the incomplete answers.
 
 With a `settle`, only jolts take up room, and their peaks are at least `settle` apart however fast the sensor is. So at 1 s a day has at most 86,400 of them, and on this road a fast sensor needs no more than the default. Jolts that keep getting smaller can still overflow it.
 
@@ -287,6 +294,7 @@ Only tested:
 - [The rule for vouching](#surviving-a-wrong-clock), as it's shown here, on generated dropouts and wrong times. It's in examples/vouching.stet.
 - [Recording magnitudes](#a-sensor-that-swings-both-ways), as it's shown here, on generated values and both ends of the range. It's in examples/magnitudes.stet.
 - The sizes in bytes, by the standard library's estimate, `bytes.memory_size`.
-- Through 30 hours of simulated road, the answer for each second is complete, with the default `capacity` and a `top` of 20 or 50 at 100 readings a second, and with a `capacity` of 1,536 at 1,000. With a `settle` of 1 s and the default `capacity` at 1,000, so are the answers each second for the last second, minute, hour and day, with no `floor` and with one of 500.
+- Through 30 hours of simulated road, the answer for each second is complete, with the default `capacity` and a `top` of 20 or 50 at 100 readings a second, and with a `capacity` of 1,536 at 1,000. With a `settle` of 1 s and the default `capacity` at 1,000, so are the answers each second for the last second, minute, hour and day, with no `floor` and with one of 500. On all of those roads, a bump rings for a second.
+- Every figure in the table of capacities, on one seed of the road, by test/capacities.stet.
 
-The expected number of candidates, the rest of the table of capacities, the table of floors and the speeds were worked out or measured by hand. Nothing checks them.
+The expected number of candidates, the table of floors and the speeds were worked out or measured by hand. Nothing checks them.

@@ -138,7 +138,7 @@ pub fn Recorder.new(
   }
 }
 
-// 512 candidates suit twenty jolts at 100 readings a second.
+// 512 candidates suit twenty jolts at 100 readings a second, if a bump rings for about a second.
 fn default_capacity(top: Top) -> Size {
   claim if top <= 20 { result == 512 } else { 20 * (result - 1) < 512 * top <= 20 * result }
   claim result >= top
