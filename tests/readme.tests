@@ -1,4 +1,5 @@
 // Holds README.md to what the other tests check, since callers copy what it shows.
+import bytes
 import jolts { Recorder }
 
 const readme: Str = embed "../README.md"
@@ -32,4 +33,19 @@ test "a new recorder calls the last day empty and complete, and README.md warns 
 
 test "README.md opens by saying that the defaults depend on the road" {
   expect section("jolts").contains("depends on the road")
+}
+
+// README.md's rule for the most that a recorder takes.
+const bytes_a_unit = 20
+const bytes_more = 2400
+
+fn promised_bytes(capacity: Int) -> Int { bytes_a_unit * capacity + bytes_more }
+
+fn bytes_taken(recorder: Recorder) -> Int {
+  bytes.memory_size(recorder) else panic("can't be measured")
+}
+
+test "a small recorder takes no more memory than README.md says" {
+  capacity = each(1, 21)
+  expect bytes_taken(Recorder.new(24h, top: 1, capacity: capacity)) <= promised_bytes(capacity)
 }
