@@ -146,9 +146,10 @@ test "a recorder of the default size takes under 12 KB, and no more after it ove
   expect bytes_taken(recorder) == at_first
 }
 
-test "with no capacity, a larger top takes the memory that README.md says" {
-  (top, kilobytes) = each((50, 26), (600, 251))
-  expect (bytes_taken(Recorder.new(24h, top)) - 1000 * kilobytes).abs() <= 500
+test "with no capacity, a recorder takes the memory that README.md says, and no more" {
+  // A top of 40 gets a capacity of 1,024.
+  (top, promised) = each((20, 11_600), (40, 22_000), (50, 26_000), (600, 251_000))
+  expect promised - 500 <= bytes_taken(Recorder.new(24h, top)) <= promised
 }
 
 test "a recorder takes 16 bytes for each unit of capacity, and under 2.4 KB more" {

@@ -45,7 +45,27 @@ fn bytes_taken(recorder: Recorder) -> Int {
   bytes.memory_size(recorder) else panic("can't be measured")
 }
 
-test "a small recorder takes no more memory than README.md says" {
-  capacity = each(1, 21)
-  expect bytes_taken(Recorder.new(24h, top: 1, capacity: capacity)) <= promised_bytes(capacity)
+test "README.md gives the rule for memory that's tested here" {
+  rule = "{bytes_a_unit} bytes for each unit of `capacity`, plus {bytes_more.with_commas()} bytes"
+  expect section("Memory and speed").contains(rule)
+}
+
+test "no capacity up to 5,000 takes more memory than README.md says" {
+  for capacity in 1..=5000 {
+    expect bytes_taken(Recorder.new(24h, top: 1, capacity: capacity)) <= promised_bytes(capacity)
+  }
+}
+
+type Count = Int where 0 <= it <= 100_000
+
+test "no settings take more memory than README.md says" (
+  more_top: Count,
+  spare: Count,
+  has_limits: Bool,
+  floor: i32?,
+) {
+  top = 1 + more_top
+  limit = if has_limits { some(1s) } else { none }
+  recorder = Recorder.new(24h, top, top + spare, max_gap: limit, settle: limit, floor: floor)
+  expect bytes_taken(recorder) <= promised_bytes(top + spare)
 }
