@@ -10,7 +10,7 @@ With a `settle`, rules 1 to 4 hold with jolts in place of readings, and a jolt h
 2. If an overflow cost my answer a reading, the answer is marked incomplete. If no overflow lost a reading of my span, it's marked complete. So is a full answer, if nothing larger than its last reading was lost from its span, or from the sixteenth of `max_span` before it.
 3. A reading is dropped only when it has expired, when enough later ones are at least as large, or when the array is still too full after all of those have gone.
 4. Even an incomplete answer has only real readings from my span, in order, and none of them twice.
-5. A recorder never takes more memory than it did when it was made.
+5. A recorder never takes more memory than it did when it was made, or than README.md says, whatever its `capacity`.
 6. A reading out of order, a reading that's too far ahead, or a span that can't be answered, is refused with the right reason, and changes nothing. Nothing else is refused.
 7. With a `max_gap`, a reading dated more than that after the newest accepted one is refused unless I vouch for it, and every later answer is what it would have been had I never offered it. A first reading may have any time, and queries have no such limit.
 8. Vouching excuses one reading from `max_gap`, and from nothing else.

@@ -256,7 +256,9 @@ The longer a bump rings, the more room it takes. So the defaults don't suit the 
 With a `settle`, only jolts take up room, and their peaks are at least `settle` apart however fast the sensor is. So at 1 s a day has at most 86,400 of them, and on this road a fast sensor needs no more than the default. Jolts that keep getting smaller can still overflow it.
 
 ## Memory and speed
-A recorder takes 16 bytes for each unit of `capacity`, and under 2.4 KB more. The allocator may round the array up by as much as a quarter, which makes the default recorder 11.6 KB, with or without a `settle` or a `floor`. With no `capacity`, each unit of `top` above 20 adds about 410 bytes before that rounding, so a `top` of 50 takes 26 KB, and 600 takes 251 KB. It's all allocated when the recorder is made.
+**A recorder takes at most 20 bytes for each unit of `capacity`, plus 3,000 bytes,** whatever its settings. A candidate is 16 bytes, and the rule leaves room for the allocator's rounding, so most recorders take less. The default one takes 11.6 KB. With no `capacity`, a `top` of 50 takes 26 KB, and 600 takes 251.2 KB.
+
+It's all allocated when the recorder is made. These sizes are for a native program, and leave out the list that `largest` allocates for its answer.
 
 For a day at 1,000 readings a second, on one x86-64 core with AVX-512, a reading of noise takes 9 ns on average, and a query 0.2 µs. Flat, rising and falling signals take 5 to 17 ns a reading, and up to 0.6 µs a query. With a `settle` of 1 s, a reading takes about 2 ns. A merge can take time in proportion to the number of candidates, so a falling signal that fills a `capacity` of 131,072 takes 2 µs a reading. To time the defaults: `stet build bench/main.stet -o tmp/bench && tmp/bench`.
 
@@ -293,7 +295,7 @@ Only tested:
 - That `max_gap` and vouching don't change which answers are marked: a recorder with a limit answers just as one without does, given the same accepted readings.
 - [The rule for vouching](#surviving-a-wrong-clock), as it's shown here, on generated dropouts and wrong times. It's in examples/vouching.stet.
 - [Recording magnitudes](#a-sensor-that-swings-both-ways), as it's shown here, on generated values and both ends of the range. It's in examples/magnitudes.stet.
-- The sizes in bytes, by the standard library's estimate, `bytes.memory_size`.
+- The sizes in bytes, by the standard library's estimate, `bytes.memory_size`. The rule for memory is tried on every `capacity` up to 5,000, and on generated settings with one of up to 200,001.
 - Through 30 hours of simulated road, the answer for each second is complete, with the default `capacity` and a `top` of 20 or 50 at 100 readings a second, and with a `capacity` of 1,536 at 1,000. With a `settle` of 1 s and the default `capacity` at 1,000, so are the answers each second for the last second, minute, hour and day, with no `floor` and with one of 500. On all of those roads, a bump rings for a second.
 - Every figure in the table of capacities, on one seed of the road, by test/capacities.stet.
 

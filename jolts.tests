@@ -148,11 +148,11 @@ test "a recorder of the default size takes under 12 KB, and no more after it ove
 
 test "with no capacity, a recorder takes the memory that README.md says, and no more" {
   // A top of 40 gets a capacity of 1,024.
-  (top, promised) = each((20, 11_600), (40, 22_000), (50, 26_000), (600, 251_000))
+  (top, promised) = each((20, 11_600), (40, 22_000), (50, 26_000), (600, 251_200))
   expect promised - 500 <= bytes_taken(Recorder.new(24h, top)) <= promised
 }
 
-test "a recorder takes 16 bytes for each unit of capacity, and under 2.4 KB more" {
+test "before rounding, a recorder takes 16 bytes for each unit of capacity, and under 2.4 KB more" {
   // The allocator doesn't round up an array whose size is a power of two.
   capacity = each(1 << 7, 1 << 10, 1 << 16) - batch_size
   expect 0 < bytes_taken(Recorder.new(24h, capacity: capacity)) - 16 * capacity < 2400

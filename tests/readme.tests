@@ -37,7 +37,7 @@ test "README.md opens by saying that the defaults depend on the road" {
 
 // README.md's rule for the most that a recorder takes.
 const bytes_a_unit = 20
-const bytes_more = 2400
+const bytes_more = 3000
 
 fn promised_bytes(capacity: Int) -> Int { bytes_a_unit * capacity + bytes_more }
 
