@@ -12,7 +12,7 @@ pub fn Candidate.reading(self) -> Reading { Reading { time: @time, value: @value
 // Fills the slots that aren't in use.
 pub const blank_candidate = Candidate { time: Moment.epoch(), value: 0, beaten: 0 }
 
-// No Moment is before this one.
+// No Moment is before this one, which is about 18,000 years before 1970.
 pub const earliest_time = Moment.checked_from_micros(-(1 << 59)) else panic("out of range")
 
 // Whether a time is recent enough for the span that ends at `now`. This compares ages, which are

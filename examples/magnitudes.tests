@@ -1,7 +1,5 @@
-import jolts { Reading }
 import system { FakeLog, FakeStdout }
-
-const t = Moment.from_seconds(1_800_000_000)
+import ../tests/helpers { complete, record_all, start }
 
 test "the example lists its downward hits" {
   var stdout = FakeStdout.new()
@@ -14,14 +12,14 @@ test "the example lists its downward hits" {
 test "values that are passed straight in are compared with their sign" {
   var recorder = Recorder.new(24h, settle: 1s, floor: 500)
   sensor: [(Duration, i32)] = [(0s, -9000), (50ms, 600), (2s, -499), (5s, -2_147_483_648)]
-  for (after, value) in sensor { recorder.record(t + after, value) }
-  expect recorder.largest(1m, t + 6s) == :complete([Reading { time: t + 50ms, value: 600 }])
+  record_all(edit recorder, sensor)
+  expect recorder.largest(1m, start + 6s) == complete([(50ms, 600)])
 }
 
 fn listed_for(value: i32) -> List<i32> {
   var recorder = Recorder.new(24h, floor: 0)
-  recorder.record(t, magnitude(value))
-  :complete(hardest) = recorder.largest(1m, t) else panic("one reading can't overflow")
+  recorder.record(start, magnitude(value))
+  :complete(hardest) = recorder.largest(1m, start) else panic("one reading can't overflow")
   hardest.map(jolt => jolt.value)
 }
 

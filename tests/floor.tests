@@ -1,30 +1,12 @@
 // Leaving out the road's noise, with a `floor`.
 import jolts { Answer, Reading, Recorder }
-
-const start = Moment.from_seconds(1_800_000_000)
-
-// Each pair is how long after `start` a reading is dated, and its value.
-fn complete(pairs: [(Duration, i32)]) -> Answer<List<Reading>> {
-  :complete(pairs.map(((after, value)) => Reading { time: start + after, value }))
-}
-
-fn record_all(edit recorder: Recorder, pairs: [(Duration, i32)]) {
-  for (after, value) in pairs { recorder.record(start + after, value) }
-}
-
-fn record_each_second(edit recorder: Recorder, values: [i32], from: Duration = 0s) {
-  for n, value in values { recorder.record(start + from + n * 1s, value) }
-}
-
-fn fading(first: Int, last: Int) -> List<i32> {
-  List.filled_by(first - last + 1, n => i32(first - n))
-}
+import ./helpers { complete, fading, record_all, record_evenly, start }
 
 test "a reading below the floor is left out, and one that equals it counts" {
   var recorder = Recorder.new(24h, floor: 500), plain = Recorder.new(24h)
   road = [i32(499), 500, 3400, 120, 500]
-  record_each_second(edit recorder, road)
-  record_each_second(edit plain, road)
+  record_evenly(edit recorder, road)
+  record_evenly(edit plain, road)
   expect recorder.largest(1m, start + 5s) == complete([(2s, 3400), (4s, 500), (1s, 500)])
   expect plain.largest(1m, start + 5s)
     == complete([(2s, 3400), (4s, 500), (1s, 500), (0s, 499), (3s, 120)])
@@ -47,7 +29,7 @@ test "any value can be the floor, and it's compared with its sign" {
   sorted: [(Duration, i32)] = [(4s, most), (2s, 0), (1s, -5), (0s, -6), (3s, least)]
   (floor, count) = each((i32(-5), 3), (i32(0), 2), (most, 1), (least, 5))
   var recorder = Recorder.new(24h, floor: floor)
-  record_each_second(edit recorder, [-6, -5, 0, least, most])
+  record_evenly(edit recorder, [-6, -5, 0, least, most])
   expect recorder.largest(1m, start + 4s) == complete(sorted[..count])
 }
 
@@ -64,8 +46,8 @@ test "noise takes no room, and gets no answer marked" {
   var recorder = Recorder.new(24h, top: 2, capacity: 2, settle: each(none, some(1s)), floor: 500)
   var plain = Recorder.new(24h, top: 2, capacity: 2)
   road = [i32(900)] + fading(499, 300) + [i32(700)]
-  record_each_second(edit recorder, road)
-  record_each_second(edit plain, road)
+  record_evenly(edit recorder, road)
+  record_evenly(edit plain, road)
   expect recorder.largest(1h, start + 201s) == complete([(0s, 900), (201s, 700)])
   expect recorder.largest(190s, start + 201s) == complete([(201s, 700)])
   expect plain.largest(190s, start + 201s) is :incomplete(_)
@@ -73,18 +55,18 @@ test "noise takes no room, and gets no answer marked" {
 
 test "readings that count still overflow" {
   var recorder = Recorder.new(24h, top: 2, capacity: 2, floor: 500)
-  record_each_second(edit recorder, fading(900, 701))
+  record_evenly(edit recorder, fading(900, 701))
   expect recorder.largest(1h, start + 200s) == complete([(0s, 900), (1s, 899)])
   expect recorder.largest(190s, start + 200s) is :incomplete(_)
 
   // The quiet road after the overflow lost nothing.
-  record_each_second(edit recorder, fading(499, 400), from: 200s)
+  record_evenly(edit recorder, fading(499, 400), from: 200s)
   expect recorder.largest(100s, start + 299s) == complete([])
 }
 
 test "noise doesn't set off the merge that a full batch of jolts is waiting for" {
   var recorder = Recorder.new(24h, top: 2, capacity: 2, settle: 1s, floor: 500)
-  record_each_second(edit recorder, fading(900, 837) + [i32(1), 2, 3])
+  record_evenly(edit recorder, fading(900, 837) + [i32(1), 2, 3])
   expect recorder.largest(6s, start + 67s) == complete([(62s, 838), (63s, 837)])
   recorder.record(start + 67s, 500)
   expect recorder.largest(6s, start + 67s) is :incomplete(_)
@@ -92,7 +74,7 @@ test "noise doesn't set off the merge that a full batch of jolts is waiting for"
 
 test "a quiet road isn't a gap, and noise can be vouched for after a stop" {
   var recorder = Recorder.new(24h, max_gap: 1s, settle: each(none, some(1s)), floor: 500)
-  record_each_second(edit recorder, [i32(900)] + fading(499, 401) + [i32(700)])
+  record_evenly(edit recorder, [i32(900)] + fading(499, 401) + [i32(700)])
   recorder.record(start + 8h, 1, after_stop: true)
   recorder.record(start + 8h + 1s, 600)
   expect recorder.largest(24h, start + 9h) == complete([(0s, 900), (100s, 700), (8h + 1s, 600)])

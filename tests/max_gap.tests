@@ -1,17 +1,10 @@
 // A wrong clock, with and without a `max_gap`.
-import jolts { Answer, Reading, Recorder }
+import jolts { Recorder }
 import sim
 import tasks
+import ./helpers { complete, earliest, latest, start }
 
-const start = Moment.from_seconds(1_800_000_000)
-const earliest = Moment.epoch() - (1 << 59) * 1us
-const latest = Moment.epoch() + (1 << 59) * 1us
 const far_ahead = 400 * 24h
-
-// Each pair is how long after `start` a reading was recorded, and its value.
-fn complete(pairs: [(Duration, i32)]) -> Answer<List<Reading>> {
-  :complete(pairs.map(((after, value)) => Reading { time: start + after, value }))
-}
 
 test "one wrongly dated reading doesn't lose the day" {
   var recorder = Recorder.new(24h, max_gap: 1m)

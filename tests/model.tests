@@ -2,6 +2,7 @@
 // and sorts a span to answer for it. It applies a `floor` last, where the package applies it first.
 import jolts { Answer, Reading, Recorder, Refusal }
 import random
+import ./helpers { earliest, latest }
 
 data Entry { reading: Reading, is_lost: Bool = false }
 
@@ -149,6 +150,11 @@ fn Signal.value(self, step: Int, edit rng: random.Rng) -> i32 {
   }
 }
 
+// The clock starts at its earliest, just before 1970, or with only `time_left` until its latest.
+fn draw_first_time(edit rng: random.Rng, time_left: Duration) -> Moment {
+  [earliest, Moment.epoch() - 100us, latest - time_left][rng.below(3)]
+}
+
 test "every answer agrees with sorting the span" (seed: u32) {
   var rng = random.new(seed)
   max_span = [16s, 96s, 208s, 1h][rng.below(4)]
@@ -183,7 +189,7 @@ test "answers agree to the microsecond, for any short max_span" (seed: u32) {
   capacity = top + rng.below(3)
   var recorder = Recorder.new(max_span, top, capacity), model = Model { max_span, top, capacity }
 
-  var now = Moment.epoch() + [-(1 << 59), -100, (1 << 59) - 100][rng.below(3)] * 1us
+  var now = draw_first_time(edit rng, time_left: 100us)
   for step in 0..260 {
     now += rng.below(2) * 1us
 
@@ -209,7 +215,7 @@ test "a wrong clock gets the right refusals, and they leave no trace" (seed: u32
   var twin = Recorder.new(max_span, top, capacity)
   var model = Model { max_span, top, capacity, max_gap }
 
-  var now = Moment.epoch() + [-(1 << 59), -100, (1 << 59) - 300][rng.below(3)] * 1us
+  var now = draw_first_time(edit rng, time_left: 300us)
   for step in 0..400 {
     time = now + if rng.chance(0.02) { 400 * 24h } else { (rng.below(7) - 1) * 1us }
     value = i32(rng.below(30) - step)
@@ -241,7 +247,7 @@ test "with a settle, answers agree with sorting the peaks, and refusals are the 
   var twin = Recorder.new(max_span, top, capacity, max_gap)
   var model = Model { max_span, top, capacity, max_gap, settle }
 
-  var now = Moment.epoch() + [-(1 << 59), -100, (1 << 59) - 1000][rng.below(3)] * 1us
+  var now = draw_first_time(edit rng, time_left: 1000us)
   var signal = Signal.noise
   for step in 0..900 {
     if step == 0 or rng.chance(0.01) { signal = Signal.all[rng.below(Signal.all.size)] }
@@ -282,7 +288,7 @@ test "with a floor, answers agree with sorting and leaving out, and noise leaves
   var prefiltered = Recorder.new(max_span, top, capacity, settle: settle)
   var model = Model { max_span, top, capacity, max_gap, settle, floor }
 
-  var now = Moment.epoch() + [-(1 << 59), -100, (1 << 59) - 2000][rng.below(3)] * 1us
+  var now = draw_first_time(edit rng, time_left: 2000us)
   var signal = Signal.noise
   for step in 0..1200 {
     if step == 0 or rng.chance(0.01) { signal = Signal.all[rng.below(Signal.all.size)] }

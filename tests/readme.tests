@@ -1,6 +1,7 @@
 // Holds README.md to what the other tests check, since callers copy what it shows.
 import bytes
 import jolts { Recorder }
+import ./helpers { start }
 
 const readme: Str = embed "../README.md"
 
@@ -23,8 +24,7 @@ fn section(title: Str) -> Text {
 }
 
 test "a new recorder calls the last day empty and complete, and README.md warns of that" {
-  now = Moment.from_seconds(1_800_000_000)
-  expect Recorder.new(24h).largest(24h, now) == :complete([])
+  expect Recorder.new(24h).largest(24h, start) == :complete([])
 
   warning = section(each("jolts", "Surviving a wrong clock"))
   expect warning.contains("lives only in memory")

@@ -1,23 +1,8 @@
 // Grouping readings into jolts, with a `settle`.
-import jolts { Answer, Reading, Recorder }
+import jolts { Reading, Recorder }
 import sim
 import tasks
-
-const start = Moment.from_seconds(1_800_000_000)
-
-// Each pair is how long after `start` a reading is dated, and its value.
-fn complete(pairs: [(Duration, i32)]) -> Answer<List<Reading>> {
-  :complete(pairs.map(((after, value)) => Reading { time: start + after, value }))
-}
-
-fn record_all(edit recorder: Recorder, pairs: [(Duration, i32)]) {
-  for (after, value) in pairs { recorder.record(start + after, value) }
-}
-
-// Records the values from `first` down to 1.
-fn record_fading(edit recorder: Recorder, first: Int, from: Duration, apart: Duration) {
-  for n in 0..first { recorder.record(start + from + n * apart, i32(first - n)) }
-}
+import ./helpers { complete, earliest, fading, latest, record_all, record_evenly, start }
 
 test "a pothole is listed once with a settle, and for each of its readings without" {
   var recorder = Recorder.new(24h, settle: 1s), plain = Recorder.new(24h)
@@ -77,15 +62,15 @@ test "one jolt beats another once, however often its peak rose" {
 
 test "ringing takes no room, and setting it aside is no loss" {
   var recorder = Recorder.new(24h, top: 2, capacity: 2, settle: 1s)
-  record_fading(edit recorder, 1000, from: 0s, apart: 1ms)
-  record_fading(edit recorder, 500, from: 5s, apart: 1ms)
+  record_evenly(edit recorder, fading(1000, 1), apart: 1ms)
+  record_evenly(edit recorder, fading(500, 1), from: 5s, apart: 1ms)
   expect recorder.largest(2s, start + 6s) == complete([(5s, 500)])
   expect recorder.largest(1m, start + 6s) == complete([(0s, 1000), (5s, 500)])
 }
 
 test "too many jolts overflow, as too many readings do" {
   var recorder = Recorder.new(24h, top: 2, capacity: 2, settle: 1s)
-  record_fading(edit recorder, 200, from: 0s, apart: 2s)
+  record_evenly(edit recorder, fading(200, 1), apart: 2s)
   expect recorder.largest(1h, start + 400s) == complete([(0s, 200), (2s, 199)])
   expect recorder.largest(380s, start + 400s) is :incomplete(_)
 }
@@ -115,13 +100,13 @@ test "a jolt at either end of a batch can still rise, and beats the others just 
   for n in 1..earlier { recorder.record(start + n * 1s, 1) }
   record_all(edit recorder, [(5m, 200), (5m + 1ms, 150), (5m + 2ms, 300)])
   expect recorder.largest(1h, start + 6m) == complete([(5m + 2ms, 300), (0s, 100)])
-  record_fading(edit recorder, 70, from: 6m, apart: 1s)
+  record_evenly(edit recorder, fading(70, 1), from: 6m)
   expect recorder.largest(1h, start + 10m) == complete([(5m + 2ms, 300), (0s, 100)])
 }
 
 test "jolts that expire while a full batch waits make room before any is lost" {
   var recorder = Recorder.new(100s, top: 3, capacity: 3, settle: 1s)
-  record_fading(edit recorder, 64, from: 0s, apart: 1s)
+  record_evenly(edit recorder, fading(64, 1))
   recorder.record(start + 161s, 0)
   expect recorder.largest(100s, start + 161s) == complete([(62s, 2), (63s, 1), (161s, 0)])
 }
@@ -135,7 +120,6 @@ test "a jolt whose peak has expired rings on, if settle is longer than max_span"
 }
 
 test "the longest settle that there is, is measured exactly" {
-  (earliest, latest) = (Moment.epoch() - (1 << 59) * 1us, Moment.epoch() + (1 << 59) * 1us)
   var recorder = Recorder.new(1s, settle: latest - earliest)
   recorder.record(earliest, i32.max_value())
   recorder.record(latest - 1us, 0)
