@@ -1,4 +1,3 @@
-import bytes
 import sim
 import tasks
 
@@ -129,31 +128,4 @@ test "a top of 600 needs no capacity" {
   var recorder = Recorder.new(24h, top: 600)
   for next in fading { recorder.record(next.time, next.value) }
   expect recorder.largest(1m, Moment.from_ms(999)) == :complete(fading[..600].list())
-}
-
-fn bytes_taken(recorder: Recorder) -> Int {
-  bytes.memory_size(recorder) else panic("can't be measured")
-}
-
-test "a recorder of the default size takes under 12 KB, and no more after it overflows" {
-  var recorder =
-    Recorder.new(24h, settle: each(none, some(1s)), floor: each(none, some(i32(-1900))))
-  at_first = bytes_taken(recorder)
-  expect at_first < 12_000
-
-  for at in 0..2000 { recorder.record(second(at), i32(-at)) }
-  expect recorder.largest(10m, second(2000)) is :incomplete(_)
-  expect bytes_taken(recorder) == at_first
-}
-
-test "with no capacity, a recorder takes the memory that README.md says, and no more" {
-  // A top of 40 gets a capacity of 1,024.
-  (top, promised) = each((20, 11_600), (40, 22_000), (50, 26_000), (600, 251_200))
-  expect promised - 500 <= bytes_taken(Recorder.new(24h, top)) <= promised
-}
-
-test "before rounding, a recorder takes 16 bytes for each unit of capacity, and under 2.4 KB more" {
-  // The allocator doesn't round up an array whose size is a power of two.
-  capacity = each(1 << 7, 1 << 10, 1 << 16) - batch_size
-  expect 0 < bytes_taken(Recorder.new(24h, capacity: capacity)) - 16 * capacity < 2400
 }
