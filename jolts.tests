@@ -36,6 +36,20 @@ test "what can't be recorded or answered is refused" {
   expect recorder.largest(1m, second(4)) == sample().largest(1m, second(4))
 }
 
+test "a span that's too long is refused as too early if it's that too, and no buffer changes" {
+  var recorder = Recorder.new(24h)
+  recorder.record(second(100), 5)
+  expect recorder.largest(25h, second(99)) fails :before_newest_reading
+  expect recorder.largest(25h, second(100)) fails :span_out_of_range
+
+  before = readings([(1, 11), (2, 22)])
+  var out = copy before
+  expect recorder.largest_into(edit out, 25h, second(99)) fails :before_newest_reading
+  expect out == before
+  expect recorder.largest_into(edit out, 25h, second(100)) fails :span_out_of_range
+  expect out == before
+}
+
 test "a buffer of any size gets the largest that fit, up to top" {
   room = each(0..6)
   var out = List.filled(room, Reading { time: second(0), value: 0 })

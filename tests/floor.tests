@@ -72,6 +72,16 @@ test "noise doesn't set off the merge that a full batch of jolts is waiting for"
   expect recorder.largest(6s, start + 67s) is :incomplete(_)
 }
 
+test "the reading that brings a jolt up to the floor sets off that merge" {
+  var recorder = Recorder.new(24h, top: 2, capacity: 2, settle: 1s, floor: 500)
+  record_evenly(edit recorder, fading(900, 837) + [i32(300)], apart: 2s)
+  expect recorder.largest(10s, start + 129s) == complete([(120s, 840), (122s, 839)])
+
+  rise = Reading { time: start + 128_010ms, value: 600 }
+  recorder.record(rise.time, rise.value)
+  expect recorder.largest(10s, start + 129s) == :incomplete([rise])
+}
+
 test "a quiet road isn't a gap, and noise can be vouched for after a stop" {
   var recorder = Recorder.new(24h, max_gap: 1s, settle: each(none, some(1s)), floor: 500)
   record_evenly(edit recorder, [i32(900)] + fading(499, 401) + [i32(700)])
@@ -88,4 +98,22 @@ test "refusals go by the newest reading, and by no reading's size" {
   expect recorder.record(start + 1m + 1us, value) fails :too_far_ahead
   expect recorder.largest(1m, start - 1us) fails :before_newest_reading
   expect recorder.largest(1m, start) == complete([])
+}
+
+test "noise that's dated a little ahead shuts out a hard hit, vouched for or not" {
+  var recorder = Recorder.new(24h, max_gap: 1m, floor: 500)
+  record_all(edit recorder, [(0s, 100), (59s, 100)])
+  is_vouched = each(false, true)
+  expect recorder.record(start + 30s, 9000, after_stop: is_vouched) fails :before_newest_reading
+  recorder.record(start + 60s, 100)
+  expect recorder.largest(1m, start + 60s) == complete([])
+}
+
+test "with no max_gap, noise that's dated far ahead loses the day" {
+  far_ahead = 400 * 24h
+  var recorder = Recorder.new(24h, floor: 500)
+  record_all(edit recorder, [(0s, 3400), (far_ahead, 7)])
+  expect recorder.record(start + 1s, 2000) fails :before_newest_reading
+  expect recorder.largest(24h, start + 2s) fails :before_newest_reading
+  expect recorder.largest(24h, start + far_ahead) == complete([])
 }

@@ -134,3 +134,25 @@ test "a settle that isn't positive panics, as such a max_span does" {
   expect tasks.isolated(() => { _ = Recorder.new(24h, settle: bad) }) fails tasks.StopReport { .. }
   expect tasks.isolated(() => { _ = Recorder.new(24h, settle: 1us) }) succeeds
 }
+
+test "close bumps chain into one jolt, for as long as they keep coming" {
+  var recorder = Recorder.new(24h, settle: 1s, floor: 500)
+  road = List.filled_by(601, n => i32(if n % 9 == 0 { 4000 } else { 100 }))
+  record_evenly(edit recorder, road, apart: 100ms)
+  expect recorder.largest(2m, start + 60s) == complete([(59_400ms, 4000)])
+}
+
+test "a span is empty if its one hard hit counts as ringing" {
+  var recorder = Recorder.new(24h, settle: 1s, floor: 500)
+  record_all(edit recorder, [(0s, 3400), (900ms, 3300)])
+  expect recorder.largest(1s, start + 1500ms) == complete([])
+  expect recorder.largest(2s, start + 1500ms) == complete([(0s, 3400)])
+}
+
+test "one slow fade can fill the list, and push out every pothole" {
+  var recorder = Recorder.new(24h, settle: 1s, floor: 500)
+  record_evenly(edit recorder, List.filled(20, i32(3000)), apart: 1m)
+  record_evenly(edit recorder, fading(8000, 5001), from: 1200s, apart: 10ms)
+  expect recorder.largest(1h, start + 1230s)
+    == complete(List.filled_by(20, n => (1200s + n * 1s, i32(8000 - 100 * n))))
+}
