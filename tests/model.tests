@@ -1,6 +1,6 @@
 // Compares the package with a model that keeps every reading, or with a `settle` every jolt's peak,
 // and sorts a span to answer for it. It applies a `floor` last, where the package applies it first.
-import jolts { Answer, Reading, Recorder, Refusal }
+import jolts { Answer, Reading, Recorder, Refusal, Top }
 import random
 import ./helpers { earliest, latest }
 
@@ -8,8 +8,8 @@ data Entry { reading: Reading, is_lost: Bool = false }
 
 data Model {
   max_span: Duration,
-  top: Int,
-  capacity: Int,
+  top: Top,
+  capacity: Size,
   max_gap: Duration? = none,
   settle: Duration? = none,
   floor: i32? = none,
@@ -24,6 +24,17 @@ fn Model.refusal(self, time: Moment, is_vouched: Bool) -> Refusal? {
   if is_vouched { return none }
   if @max_gap is some(limit) and gap > limit.micros() { return :too_far_ahead }
   none
+}
+
+fn Model.query_refusal(self, span: Duration, now: Moment) -> Refusal? {
+  if @newest_time is some(newest) and now < newest { return :before_newest_reading }
+  if span < 0s or span > @max_span { return :span_out_of_range }
+  none
+}
+
+// A real recorder with the same settings.
+fn Model.new_recorder(self) -> Recorder {
+  Recorder.new(@max_span, @top, @capacity, @max_gap, @settle, @floor)
 }
 
 fn Model.counts(self, value: i32) -> Bool { not (@floor is some(floor) and value < floor) }
@@ -150,6 +161,12 @@ fn Signal.value(self, step: Int, edit rng: random.Rng) -> i32 {
   }
 }
 
+// The signal takes a new shape every hundred steps or so.
+fn Signal.next_value(edit self, step: Int, edit rng: random.Rng) -> i32 {
+  if step == 0 or rng.chance(0.01) { self = Signal.all[rng.below(Signal.all.size)] }
+  @value(step, edit rng)
+}
+
 // The clock starts at its earliest, just before 1970, or with only `time_left` until its latest.
 fn draw_first_time(edit rng: random.Rng, time_left: Duration) -> Moment {
   [earliest, Moment.epoch() - 100us, latest - time_left][rng.below(3)]
@@ -165,9 +182,8 @@ test "every answer agrees with sorting the span" (seed: u32) {
   // The clock starts before 1970, so that it passes through zero.
   var now = Moment.from_seconds(-200), signal = Signal.noise
   for step in 0..450 {
-    if step == 0 or rng.chance(0.01) { signal = Signal.all[rng.below(Signal.all.size)] }
     now += if rng.chance(0.003) { max_span } else { rng.below(3) * 1s }
-    value = signal.value(step, edit rng)
+    value = signal.next_value(step, edit rng)
     recorder.record(now, value)
     model.record(now, value)
 
@@ -206,114 +222,147 @@ test "answers agree to the microsecond, for any short max_span" (seed: u32) {
   }
 }
 
-// The twin has no limit, and is never offered the readings that the model refuses.
+// A range of lengths of time, with both of its ends.
+data Between { least: Duration, most: Duration }
+
+fn Between.draw(self, edit rng: random.Rng) -> Duration {
+  @least + rng.below((@most - @least).micros() + 1) * 1us
+}
+
+// A run of drawn readings and queries, some of which have to be refused, through a recorder with
+// the model's settings. Each option's test gives it twins, which are recorders that lack an option.
+data Trial {
+  model: Model,
+  // This twin is offered every reading and query, and has to refuse the same ones.
+  refuses_alike: Recorder? = none,
+  // This one gets only the accepted readings that reach the `floor`, and has to answer the same.
+  answers_alike: Recorder? = none,
+  steps: Int,
+  first_time: Moment,
+  // A reading is dated a `tick` after the newest accepted one, or now and then a `jump`.
+  tick: Between = Between { least: -1us, most: 4us },
+  jump: Duration,
+  jump_chance: F64 = 0.005,
+  vouch_chance: F64 = 0.3,
+  // A query may follow a reading. It's for a `span` that ends a `delay` after the newest.
+  query_chance: F64 = 0.05,
+  span: Between,
+  delay: Between = Between { least: -1us, most: 4us },
+}
+
+fn run(take trial: Trial, edit rng: random.Rng, value_at: fn(Int, edit random.Rng) -> i32) {
+  var recorder = trial.model.new_recorder()
+  for step in 0..trial.steps {
+    ahead = if rng.chance(trial.jump_chance) { trial.jump } else { trial.tick.draw(edit rng) }
+    reading = Reading { time: trial.now() + ahead, value: value_at(step, edit rng) }
+    trial.check_reading(edit recorder, reading, is_vouched: rng.chance(trial.vouch_chance))
+    if rng.chance(trial.query_chance) { trial.check_query(recorder, edit rng) }
+  }
+}
+
+fn Trial.now(self) -> Moment { @model.newest_time else @first_time }
+
+fn Trial.check_reading(edit self, edit recorder: Recorder, reading: Reading, is_vouched: Bool) {
+  refusal = @model.refusal(reading.time, is_vouched)
+  expect offer(edit recorder, reading, is_vouched) == refusal
+  if edit @refuses_alike is some(twin) { expect offer(edit twin, reading, is_vouched) == refusal }
+  if refusal is not none { return }
+
+  @model.record(reading.time, reading.value)
+  if not @model.counts(reading.value) { return }
+  if edit @answers_alike is some(twin) { twin.record(reading.time, reading.value) }
+}
+
+fn Trial.check_query(self, recorder: Recorder, edit rng: random.Rng) {
+  (span, asked_at) = (@span.draw(edit rng), @now() + @delay.draw(edit rng))
+  refusal = @model.query_refusal(span, asked_at)
+  expect ask(recorder, span, asked_at) == refusal
+  if @refuses_alike is some(twin) { expect ask(twin, span, asked_at) == refusal }
+  if refusal is not none { return }
+
+  if @answers_alike is some(twin) {
+    expect recorder.largest(span, asked_at) == twin.largest(span, asked_at)
+  }
+
+  expect_agreement(recorder, @model, span, asked_at, rng.below(@model.top + 2))
+}
+
 test "a wrong clock gets the right refusals, and they leave no trace" (seed: u32) {
   var rng = random.new(seed)
-  (max_span, top, capacity) = (200us, 3, 3 + rng.below(20))
   max_gap = if rng.chance(0.2) { none } else { some((1 + rng.below(4)) * 1us) }
-  var recorder = Recorder.new(max_span, top, capacity, max_gap)
-  var twin = Recorder.new(max_span, top, capacity)
-  var model = Model { max_span, top, capacity, max_gap }
-
-  var now = draw_first_time(edit rng, time_left: 300us)
-  for step in 0..400 {
-    time = now + if rng.chance(0.02) { 400 * 24h } else { (rng.below(7) - 1) * 1us }
-    value = i32(rng.below(30) - step)
-    is_vouched = rng.chance(0.1)
-    refusal = model.refusal(time, is_vouched)
-    expect offer(edit recorder, time, value, is_vouched) == refusal
-    if refusal is none {
-      twin.record(time, value)
-      model.record(time, value)
-      now = time
-    }
-
-    if not rng.chance(0.1) { continue }
-    (span, asked_at) = (rng.below(201) * 1us, now + rng.below(10) * 1us)
-    expect recorder.largest(span, asked_at) == twin.largest(span, asked_at)
-    expect_agreement(recorder, model, span, asked_at, rng.below(top + 2))
+  model = Model { max_span: 200us, top: 3, capacity: 3 + rng.below(20), max_gap }
+  trial = Trial {
+    model,
+    answers_alike: Model { ..model, max_gap: none }.new_recorder(),
+    steps: 400,
+    first_time: draw_first_time(edit rng, time_left: 300us),
+    tick: Between { least: -1us, most: 5us },
+    jump: 400 * 24h,
+    jump_chance: 0.02,
+    vouch_chance: 0.1,
+    query_chance: 0.1,
+    span: Between { least: 0s, most: model.max_span },
+    delay: Between { least: 0s, most: 9us },
   }
+
+  run(trial, edit rng, (step, edit draws) => i32(draws.below(30) - step))
 }
 
-// The twin has no `settle`, and is offered the same readings.
 test "with a settle, answers agree with sorting the peaks, and refusals are the same" (seed: u32) {
-  var rng = random.new(seed)
-  max_span = [3us, 50us, 333us, 1ms][rng.below(4)]
-  top = [1, 2, 5, 20, 70][rng.below(5)]
-  capacity = top + [0, 1, top, 1000][rng.below(4)]
-  max_gap = if rng.chance(0.5) { none } else { some(3us) }
-  settle = (1 + rng.below(5)) * 1us
-  var recorder = Recorder.new(max_span, top, capacity, max_gap, settle)
-  var twin = Recorder.new(max_span, top, capacity, max_gap)
-  var model = Model { max_span, top, capacity, max_gap, settle }
-
-  var now = draw_first_time(edit rng, time_left: 1000us)
-  var signal = Signal.noise
-  for step in 0..900 {
-    if step == 0 or rng.chance(0.01) { signal = Signal.all[rng.below(Signal.all.size)] }
-    time = now + if rng.chance(0.005) { max_span } else { (rng.below(6) - 1) * 1us }
-    (value, is_vouched) = (signal.value(step, edit rng), rng.chance(0.3))
-    refusal = model.refusal(time, is_vouched)
-    expect offer(edit recorder, time, value, is_vouched) == refusal
-    expect offer(edit twin, time, value, is_vouched) == refusal
-    if refusal is none {
-      model.record(time, value)
-      now = time
-    }
-
-    if not rng.chance(0.05) { continue }
-    span = (rng.below(max_span.micros() + 3) - 1) * 1us
-    asked_at = now + (rng.below(6) - 1) * 1us
-    reason = ask(twin, span, asked_at)
-    expect ask(recorder, span, asked_at) == reason
-    if reason is none {
-      expect_agreement(recorder, model, span, asked_at, rng.below(top + 2))
-    }
+  var rng = random.new(seed), signal = Signal.noise
+  ungrouped = draw_model(edit rng, max_spans: [3us, 50us, 333us, 1ms])
+  model = Model { ..ungrouped, settle: draw_settle(edit rng) }
+  trial = Trial {
+    model,
+    refuses_alike: ungrouped.new_recorder(),
+    steps: 900,
+    first_time: draw_first_time(edit rng, time_left: 1000us),
+    jump: model.max_span,
+    span: model.spans_just_past_both_ends(),
   }
+
+  run(trial, edit rng, (step, edit draws) => signal.next_value(step, edit draws))
 }
 
-// One twin has no `floor`, and is offered the same readings. The other never meets the noise.
 test "with a floor, answers agree with sorting and leaving out, and noise leaves no trace" (
   seed: u32,
 ) {
-  var rng = random.new(seed)
-  max_span = [3us, 50us, 333us, 5ms][rng.below(4)]
-  top = [1, 2, 5, 20, 70][rng.below(5)]
-  capacity = top + [0, 1, top, 1000][rng.below(4)]
-  max_gap = if rng.chance(0.5) { none } else { some(3us) }
-  settle = if rng.chance(0.4) { none } else { some((1 + rng.below(5)) * 1us) }
+  var rng = random.new(seed), signal = Signal.noise
+  settle = if rng.chance(0.4) { none } else { some(draw_settle(edit rng)) }
+  unfiltered = Model { ..draw_model(edit rng, max_spans: [3us, 50us, 333us, 5ms]), settle }
   floor = [i32(-900), -100, 0, 2, 50][rng.below(5)]
-  var recorder = Recorder.new(max_span, top, capacity, max_gap, settle, floor)
-  var unfiltered = Recorder.new(max_span, top, capacity, max_gap, settle)
-  var prefiltered = Recorder.new(max_span, top, capacity, settle: settle)
-  var model = Model { max_span, top, capacity, max_gap, settle, floor }
-
-  var now = draw_first_time(edit rng, time_left: 2000us)
-  var signal = Signal.noise
-  for step in 0..1200 {
-    if step == 0 or rng.chance(0.01) { signal = Signal.all[rng.below(Signal.all.size)] }
-    time = now + if rng.chance(0.005) { max_span } else { (rng.below(6) - 1) * 1us }
-    value = if rng.chance(0.2) { floor - i32(rng.below(3)) } else { signal.value(step, edit rng) }
-    is_vouched = rng.chance(0.3)
-    refusal = model.refusal(time, is_vouched)
-    expect offer(edit recorder, time, value, is_vouched) == refusal
-    expect offer(edit unfiltered, time, value, is_vouched) == refusal
-    if refusal is none {
-      model.record(time, value)
-      if value >= floor { prefiltered.record(time, value) }
-      now = time
-    }
-
-    if not rng.chance(0.05) { continue }
-    span = (rng.below(max_span.micros() + 3) - 1) * 1us
-    asked_at = now + (rng.below(6) - 1) * 1us
-    reason = ask(unfiltered, span, asked_at)
-    expect ask(recorder, span, asked_at) == reason
-    if reason is none {
-      expect recorder.largest(span, asked_at) == prefiltered.largest(span, asked_at)
-      expect_agreement(recorder, model, span, asked_at, rng.below(top + 2))
-    }
+  model = Model { ..unfiltered, floor }
+  trial = Trial {
+    model,
+    refuses_alike: unfiltered.new_recorder(),
+    answers_alike: Model { ..unfiltered, max_gap: none }.new_recorder(),
+    steps: 1200,
+    first_time: draw_first_time(edit rng, time_left: 2000us),
+    jump: model.max_span,
+    span: model.spans_just_past_both_ends(),
   }
+
+  // A fifth of the values are at the floor, or just below it.
+  run(trial, edit rng, (step, edit draws) => {
+    value = signal.next_value(step, edit draws)
+    if draws.chance(0.2) { floor - i32(draws.below(3)) } else { value }
+  })
+}
+
+fn draw_model(edit rng: random.Rng, max_spans: [Duration]) -> Model {
+  top = [1, 2, 5, 20, 70][rng.below(5)]
+  Model {
+    max_span: max_spans[rng.below(max_spans.size)],
+    top,
+    capacity: top + [0, 1, top, 1000][rng.below(4)],
+    max_gap: if rng.chance(0.5) { none } else { some(3us) },
+  }
+}
+
+fn draw_settle(edit rng: random.Rng) -> Duration { (1 + rng.below(5)) * 1us }
+
+fn Model.spans_just_past_both_ends(self) -> Between {
+  Between { least: -1us, most: @max_span + 1us }
 }
 
 fn ask(recorder: Recorder, span: Duration, now: Moment) -> Refusal? {
@@ -321,7 +370,7 @@ fn ask(recorder: Recorder, span: Duration, now: Moment) -> Refusal? {
   none
 }
 
-fn offer(edit recorder: Recorder, time: Moment, value: i32, after_stop: Bool) -> Refusal? {
-  recorder.record(time, value, after_stop) catch reason { return reason }
+fn offer(edit recorder: Recorder, reading: Reading, after_stop: Bool) -> Refusal? {
+  recorder.record(reading.time, reading.value, after_stop) catch reason { return reason }
   none
 }
