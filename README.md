@@ -297,6 +297,6 @@ Only tested:
 - [Recording magnitudes](#a-sensor-that-swings-both-ways), as it's shown here, on generated values and both ends of the range. It's in examples/magnitudes.stet.
 - The sizes in bytes, by the standard library's estimate, `bytes.memory_size`. The rule for memory is tried on every `capacity` up to 5,000, and on generated settings with one of up to 200,001.
 - Through 30 hours of simulated road, the answer for each second is complete, with the default `capacity` and a `top` of 20 or 50 at 100 readings a second, and with a `capacity` of 1,536 at 1,000. With a `settle` of 1 s and the default `capacity` at 1,000, so are the answers each second for the last second, minute, hour and day, with no `floor` and with one of 500. On all of those roads, a bump rings for a second.
-- Every figure in the table of capacities, on one seed of the road, by test/capacities.stet.
+- Every figure in the table of capacities, on one seed of the road, by test/full_day.sh.
 
 The expected number of candidates, the table of floors and the speeds were worked out or measured by hand. Nothing checks them.
