@@ -54,9 +54,8 @@ pub type Recorder {
   settle: Duration?,
   // With no `floor`, this is the smallest i32, which every reading reaches.
   floor: i32,
-  // This is `earliest_time` until there's a reading, but a reading may have that time too.
-  newest_time: Moment,
-  has_readings: Bool,
+  // The time of the newest reading that was accepted, whether or not it counts.
+  newest_time: Moment?,
   ledger: ProofOnly<Ledger>,
 }
   // What counts is the peak of each jolt, or with no `settle`, every accepted reading, as long as
@@ -64,15 +63,14 @@ pub type Recorder {
   claim @ledger.is_grouped_by(@settle, @floor)
   claim if @settle is some(ringing) { ringing > 0s }
   // A reading is dropped only when it has expired, been beaten `top` times, or been lost.
-  claim @ledger.is_sound(@newest_time)
+  claim @ledger.is_sound(@newest_time else earliest_time)
   // The ledger says what the recorder really holds.
   claim @pending.holds(@ledger.waiting) and is_in_step(@kept, @ledger)
-  claim @kept.oldest <= @newest_time
+  claim @kept.oldest <= (@newest_time else earliest_time)
     and every entry in @ledger.waiting { @kept.oldest <= entry.time }
   // A gap is measured from the newest reading that was accepted, and its limit is positive.
   claim if @max_gap is some(gap) { gap > 0s }
-  claim @has_readings == (@ledger.accepted.size > 0)
-  claim @newest_time == (@ledger.accepted.last()?.time else earliest_time)
+  claim @newest_time == @ledger.accepted.last()?.time
   // A merge follows every 64th reading that counts, and no other. With a `settle`, it follows every
   // 64th such jolt, once the next has started.
   claim if @settle is not none and @ledger.history().size > 0 {
@@ -81,7 +79,7 @@ pub type Recorder {
     @pending.size == @ledger.history().size % 64
   }
   // The summary stands in for every loss that hasn't expired, and makes none up.
-  claim covers_all(@lost, @ledger.lost, @kept.max_span, @newest_time)
+  claim covers_all(@lost, @ledger.lost, @kept.max_span, @newest_time else earliest_time)
   claim @lost.is_made_of(@ledger.lost, @kept.max_span)
 
 spec fn covers_all(summary: Losses, lost: [Entry], max_span: Duration, now: Moment) -> Bool {
@@ -122,7 +120,7 @@ pub fn Recorder.new(
   }
 
   claim result.ledger.accepted == [] and result.ledger.history() == []
-  claim every time: Moment { time >= result.newest_time }
+  claim result.newest_time is none
 
   room = capacity else default_capacity(top)
   Recorder {
@@ -132,8 +130,7 @@ pub fn Recorder.new(
     max_gap,
     settle,
     floor: floor else i32.min_value(),
-    newest_time: earliest_time,
-    has_readings: false,
+    newest_time: none,
     ledger: proof_only(Ledger { max_span, top, capacity: room }),
   }
 }
@@ -156,10 +153,10 @@ fn default_capacity(top: Top) -> Size {
 // A reading below the `floor` isn't kept, but its time is checked and noted like any other's.
 pub fn Recorder.record(edit self, time: Moment, value: i32, after_stop: Bool = false)
     fails Refusal {
-  spec is_early = time < old @newest_time
-  spec is_ahead = not after_stop and (old @ledger).would_jump(time, old @max_gap)
-  claim fails == (is_early or is_ahead)
-  claim (fails :before_newest_reading) == is_early and (fails :too_far_ahead) == is_ahead
+  spec reason = (old self).refusal(time, after_stop)
+  claim fails == (reason is not none)
+  claim (fails :before_newest_reading) == (reason == :before_newest_reading)
+  claim (fails :too_far_ahead) == (reason == :too_far_ahead)
   claim if succeeds { @newest_time == time } else { identical(self, old self) }
   claim if succeeds {
     @ledger.accepted == (old @ledger).accepted + [Reading { time, value }]
@@ -188,11 +185,6 @@ pub fn Recorder.record(edit self, time: Moment, value: i32, after_stop: Bool = f
       and @ledger == Ledger { ..old @ledger, accepted: @ledger.accepted }
   }
 
-  // Whatever the clock says, one reading can't shut out more than `max_gap` of good ones by itself.
-  claim if @max_gap is some(gap) and old @has_readings and not after_stop {
-    @newest_time.micros() - (old @newest_time).micros() <= gap.micros()
-  }
-
   // A reading is lost only if the array is still too full once the expired and hopeless have gone.
   // With a `settle`, the merge comes just before the new jolt.
   claim (old @ledger).lost.is_prefix_of(@ledger.lost)
@@ -212,11 +204,9 @@ pub fn Recorder.record(edit self, time: Moment, value: i32, after_stop: Bool = f
   claim never allocates
   claim terminates
 
-  if time < @newest_time { fail :before_newest_reading }
-  if @is_too_far_ahead(time) and not after_stop { fail :too_far_ahead }
+  if @refusal(time, after_stop) is some(why) { fail why }
+  proof ledger.time_keeps_it_sound(@ledger, @newest_time else earliest_time, time, value)
   @newest_time = time
-  @has_readings = true
-  proof ledger.time_keeps_it_sound(@ledger, old @newest_time, time, value)
   @ledger = proof_only(@ledger.after_accepting(time, value))
 
   // Grouping can do without it too. It can't displace a peak that counts, and any jolt that it
@@ -245,6 +235,38 @@ pub fn Recorder.record(edit self, time: Moment, value: i32, after_stop: Bool = f
   if @pending.is_full() and @settle is none {
     merge_batch(edit @pending, edit @kept, edit @lost, edit @ledger, time)
   }
+}
+
+// Why a reading with this time can't be accepted, or none if it can.
+fn Recorder.refusal(self, time: Moment, after_stop: Bool) -> Refusal? {
+  spec is_early = is_before_newest(@ledger.accepted, time)
+  spec is_ahead = not after_stop and would_jump(@ledger.accepted, time, @max_gap)
+  claim (result is none) == not (is_early or is_ahead)
+  claim (result == :before_newest_reading) == is_early and (result == :too_far_ahead) == is_ahead
+
+  // Whatever the clock says, one reading can't shut out more than `max_gap` of good ones by itself.
+  claim if result is none
+      and not after_stop
+      and @max_gap is some(gap)
+      and @newest_time is some(newest) {
+    time.micros() - newest.micros() <= gap.micros()
+  }
+
+  newest = try @newest_time
+  if time < newest { return :before_newest_reading }
+  if @max_gap is some(gap) and time - newest > gap and not after_stop { return :too_far_ahead }
+  none
+}
+
+spec fn is_before_newest(accepted: [Reading], time: Moment) -> Bool {
+  accepted.last() is some(newest) and time < newest.time
+}
+
+// Whether there's a limit and a newest reading, and a time is more than that limit after it.
+spec fn would_jump(accepted: [Reading], time: Moment, max_gap: Duration?) -> Bool {
+  max_gap is some(gap)
+    and accepted.last() is some(newest)
+    and time.micros() > newest.time.micros() + gap.micros()
 }
 
 fn joins_latest_jolt(peaks: Batch, settle: Duration?, time: Moment) -> Bool {
@@ -295,18 +317,15 @@ fn merge_batch(
   }
 }
 
-fn Recorder.is_too_far_ahead(self, time: Moment) -> Bool {
-  @max_gap is some(gap) and @has_readings and time - @newest_time > gap
-}
-
 // Returns the `top` largest readings that are less than `span` old at `now`, or all of them if
 // there are fewer. The largest comes first, and the newer of two equal ones. With a `settle`, only
 // the peaks of jolts count, including the latest jolt's peak so far. Nothing below the `floor`
 // does.
 pub fn Recorder.largest(self, span: Duration, now: Moment) -> Answer<List<Reading>> fails Refusal {
-  claim fails == (now < @newest_time or span < 0s or span > @kept.max_span)
-  claim (fails :before_newest_reading) == (now < @newest_time)
-  claim if fails and now >= @newest_time { fails :span_out_of_range }
+  spec is_early = is_before_newest(@ledger.accepted, now)
+  claim fails == (is_early or span < 0s or span > @kept.max_span)
+  claim (fails :before_newest_reading) == is_early
+  claim if fails and not is_early { fails :span_out_of_range }
   claim if succeeds and result is :complete(found) {
     found == @ledger.true_answer(@kept.top, span, now)
       and found == @ledger.cut_by_hand(@settle, @floor, @kept.top, span, now)
@@ -340,9 +359,10 @@ pub fn Recorder.largest(self, span: Duration, now: Moment) -> Answer<List<Readin
 // If `out` has room for fewer than `top`, it asks for just that many of the largest.
 pub fn Recorder.largest_into(self, edit out: [Reading], span: Duration, now: Moment) -> Answer<Size>
     fails Refusal {
-  claim fails == (now < @newest_time or span < 0s or span > @kept.max_span)
-  claim (fails :before_newest_reading) == (now < @newest_time)
-  claim if fails and now >= @newest_time { fails :span_out_of_range }
+  spec is_early = is_before_newest(@ledger.accepted, now)
+  claim fails == (is_early or span < 0s or span > @kept.max_span)
+  claim (fails :before_newest_reading) == is_early
+  claim if fails and not is_early { fails :span_out_of_range }
   claim if fails { out == old out }
   spec count = min((old out).size, @kept.top)
   claim if succeeds and result is :complete(size) | :incomplete(size) {
@@ -370,11 +390,12 @@ pub fn Recorder.largest_into(self, edit out: [Reading], span: Duration, now: Mom
   claim never allocates
   claim terminates
 
-  if now < @newest_time { fail :before_newest_reading }
+  if @newest_time is some(newest) and now < newest { fail :before_newest_reading }
   if span < 0s or span > @kept.max_span { fail :span_out_of_range }
   wanted = min(out.size, @kept.top)
   if wanted == 0 { return :complete(0) }
 
+  spec as_of = @newest_time else earliest_time
   var size: Size = 0
   for at, candidate in @kept.largest_first() {
     invariant size < wanted and out[..size] == as_readings(in_span(@ledger.kept[..at], span, now))
@@ -389,7 +410,7 @@ pub fn Recorder.largest_into(self, edit out: [Reading], span: Duration, now: Mom
   }
 
   prove out[..size] == as_readings(in_span(@ledger.kept, span, now).first_items(wanted))
-  proof kept_are_ranked(@ledger, @newest_time, span, now)
+  proof kept_are_ranked(@ledger, as_of, span, now)
 
   // Merging the pending readings early could cause an overflow, so they're read where they are.
   for at in 0..@pending.size {
@@ -398,7 +419,7 @@ pub fn Recorder.largest_into(self, edit out: [Reading], span: Duration, now: Mom
       == as_readings(best_in(@ledger.kept + @ledger.waiting[..at], wanted, span, now))
     invariant every rest in size..out.size { out[rest] == (old out)[rest] }
 
-    proof pending_step(@ledger, @newest_time, at, wanted, span, now)
+    proof pending_step(@ledger, as_of, at, wanted, span, now)
     newer = @pending.get(at)
     prove newer == @ledger.waiting[at].reading()
     prove out[..wanted][..size] == out[..size]
@@ -408,9 +429,9 @@ pub fn Recorder.largest_into(self, edit out: [Reading], span: Duration, now: Mom
   cutoff = if size == wanted { some(out[size - 1].value) } else { none }
   prove @ledger.kept + @ledger.waiting[..@pending.size] == @ledger.held()
   prove out[..size] == as_readings(best_in(@ledger.held(), wanted, span, now))
-  proof ledger.answer_is_apart(@ledger, @newest_time, @settle, @floor, wanted, span, now)
-  proof ledger.floor_can_come_first(@ledger, @newest_time, @settle, @floor, wanted, span, now)
-  proof ledger.held_readings_answer(@ledger, @newest_time, wanted, span, now)
+  proof ledger.answer_is_apart(@ledger, as_of, @settle, @floor, wanted, span, now)
+  proof ledger.floor_can_come_first(@ledger, as_of, @settle, @floor, wanted, span, now)
+  proof ledger.held_readings_answer(@ledger, as_of, wanted, span, now)
   prove if not @lost.could_affect(span, now, cutoff) {
     ledger.no_loss_matters(@ledger, wanted, span, now)
   } by {

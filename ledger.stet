@@ -55,13 +55,6 @@ pub spec fn Ledger.ended(self, settle: Duration?) -> Ledger {
   if settle is none { self } else { @without_latest_jolt() }
 }
 
-// Whether there's a limit and a newest reading, and a time is more than that limit after it.
-pub spec fn Ledger.would_jump(self, time: Moment, max_gap: Duration?) -> Bool {
-  max_gap is some(gap)
-    and @accepted.last() is some(newest)
-    and time.micros() > newest.time.micros() + gap.micros()
-}
-
 // Whether a reading has neither expired nor been beaten often enough.
 pub spec fn Ledger.could_qualify(self, entry: Entry, now: Moment) -> Bool {
   entry.is_in(@max_span, now) and entry.times_beaten(@history()) < @top
