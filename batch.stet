@@ -40,14 +40,6 @@ pub fn Batch.push(edit self, reading: Reading) {
   @size += 1
 }
 
-pub fn Batch.replace_newest(edit self, reading: Reading) {
-  require @size > 0
-  claim @size == old @size
-
-  @times[@size - 1] = reading.time
-  @values[@size - 1] = reading.value
-}
-
 // Empties a full batch. Returns its readings largest first, and the newer of two equal ones first.
 //
 // A reading's place is the number of others that outrank it. Counting those takes no branches on

@@ -4,8 +4,9 @@
 // So readings are sorted in small batches and merged into an array of candidates, and each merge
 // counts how often a candidate has been beaten, and squeezes out the hopeless ones.
 //
-// With a `settle`, only each jolt's peak gets a place in the batch. The merges and the queries
-// treat those peaks as they would any readings. A reading below the `floor` gets no place at all.
+// With a `settle`, only a jolt's peak gets a place in the batch, once the jolt has ended. The
+// merges and the queries treat those peaks as they would any readings. A reading below the `floor`
+// gets no place at all.
 
 pub module
 
@@ -15,7 +16,7 @@ part proofs/jolts, proofs/query
 
 import ./batch { Batch, batch_size }
 import ./candidates { Candidates, hopeful, merged, recounted, unexpired }
-import ./grouping { are_apart, is_ringing }
+import ./grouping { are_apart, is_in_time_order, is_ringing, peaks_of, reaching }
 import ./ledger { Ledger }
 import ./losses { Losses }
 import ./order {
@@ -46,41 +47,44 @@ pub Refusal is Shown {
 }
 
 pub type Recorder {
-  // With a `settle`, this ends with the latest jolt's peak so far.
-  pending: Batch,
-  kept: Candidates,
-  lost: Losses,
   max_gap: Duration?,
   settle: Duration?,
   // With no `floor`, this is the smallest i32, which every reading reaches.
   floor: i32,
   // The time of the newest reading that was accepted, whether or not it counts.
   newest_time: Moment?,
-  ledger: ProofOnly<Ledger>,
+  // With a `settle`, the latest jolt's peak so far. It can rise until the next jolt starts.
+  latest_peak: Reading?,
+  pending: Batch,
+  kept: Candidates,
+  lost: Losses,
+  ended: ProofOnly<Ledger>,
+  // Every reading that wasn't refused.
+  accepted: ProofOnly<List<Reading>>,
 }
+  claim if @max_gap is some(gap) { gap > 0s }
+  claim if @settle is some(settle) { settle > 0s }
+  claim is_in_time_order(@accepted) and @newest_time == @accepted.last()?.time
   // What counts is the peak of each jolt, or with no `settle`, every accepted reading, as long as
   // it reaches the `floor`.
-  claim @ledger.is_grouped_by(@settle, @floor)
-  claim if @settle is some(ringing) { ringing > 0s }
+  claim @ended.with_latest(@latest_peak).history() == peaks_of(reaching(@accepted, @floor), @settle)
+  // With a `settle`, the latest jolt waits outside the batch. Nothing else does.
+  claim (@latest_peak is not none)
+    == (@settle is not none and @ended.with_latest(@latest_peak).history().size > 0)
   // A reading is dropped only when it has expired, been beaten `top` times, or been lost.
-  claim @ledger.is_sound(@newest_time else earliest_time)
+  claim @ended.with_latest(@latest_peak).is_sound(@newest_time else earliest_time)
   // The ledger says what the recorder really holds.
-  claim @pending.holds(@ledger.waiting) and is_in_step(@kept, @ledger)
+  claim @pending.holds(@ended.waiting) and is_in_step(@kept, @ended)
   claim @kept.oldest <= (@newest_time else earliest_time)
-    and every entry in @ledger.waiting { @kept.oldest <= entry.time }
-  // A gap is measured from the newest reading that was accepted, and its limit is positive.
-  claim if @max_gap is some(gap) { gap > 0s }
-  claim @newest_time == @ledger.accepted.last()?.time
-  // A merge follows every 64th reading that counts, and no other. With a `settle`, it follows every
-  // 64th such jolt, once the next has started.
-  claim if @settle is not none and @ledger.history().size > 0 {
-    @pending.size > 0 and @pending.size - 1 == (@ledger.history().size - 1) % 64
-  } else {
-    @pending.size == @ledger.history().size % 64
-  }
+    and every entry in @ended.with_latest(@latest_peak).waiting { @kept.oldest <= entry.time }
+  // A merge follows every 64th reading that enters the batch, and no other.
+  claim @pending.size == @ended.history().size % 64
   // The summary stands in for every loss that hasn't expired, and makes none up.
-  claim covers_all(@lost, @ledger.lost, @kept.max_span, @newest_time else earliest_time)
-  claim @lost.is_made_of(@ledger.lost, @kept.max_span)
+  claim covers_all(@lost, @ended.lost, @kept.max_span, @newest_time else earliest_time)
+  claim @lost.is_made_of(@ended.lost, @kept.max_span)
+
+// The model that answers are judged by, in which the latest jolt counts with its peak so far.
+spec fn Recorder.ledger(self) -> Ledger { @ended.with_latest(@latest_peak) }
 
 spec fn covers_all(summary: Losses, lost: [Entry], max_span: Duration, now: Moment) -> Bool {
   every gone in lost {
@@ -119,19 +123,21 @@ pub fn Recorder.new(
     (value < result.floor) == (floor is some(given) and value < given)
   }
 
-  claim result.ledger.accepted == [] and result.ledger.history() == []
+  claim result.accepted == [] and result.ledger().history() == []
   claim result.newest_time is none
 
   room = capacity else default_capacity(top)
   Recorder {
-    pending: Batch.new(),
-    kept: Candidates.new(max_span, top, room),
-    lost: Losses.new(),
     max_gap,
     settle,
     floor: floor else i32.min_value(),
     newest_time: none,
-    ledger: proof_only(Ledger { max_span, top, capacity: room }),
+    latest_peak: none,
+    pending: Batch.new(),
+    kept: Candidates.new(max_span, top, room),
+    lost: Losses.new(),
+    ended: proof_only(Ledger { max_span, top, capacity: room }),
+    accepted: proof_only([]),
   }
 }
 
@@ -157,46 +163,27 @@ pub fn Recorder.record(edit self, time: Moment, value: i32, after_stop: Bool = f
   claim fails == (reason is not none)
   claim (fails :before_newest_reading) == (reason == :before_newest_reading)
   claim (fails :too_far_ahead) == (reason == :too_far_ahead)
-  claim if succeeds { @newest_time == time } else { identical(self, old self) }
-  claim if succeeds {
-    @ledger.accepted == (old @ledger).accepted + [Reading { time, value }]
-  }
+  claim if fails { identical(self, old self) }
+  claim if succeeds { @accepted == old @accepted + [Reading { time, value }] }
 
-  spec joins = is_ringing((old @ledger).history(), old @settle, time)
-  spec takes_a_place = value >= old @floor and not joins
-  claim if succeeds and takes_a_place {
-    spec earlier = (old @ledger).history()
-    @ledger.history() == earlier + [Entry { number: earlier.size, time, value }]
-  }
-
-  // A jolt's ringing takes no room, and loses nothing.
-  claim if joins {
-    @pending.size == old @pending.size
-      and identical(@kept, old @kept)
-      and identical(@lost, old @lost)
-      and @ledger.lost == (old @ledger).lost
-  }
-
-  // A reading below the `floor` changes nothing that an answer or its mark is worked out from.
-  claim if value < @floor {
+  // Noise and a jolt's ringing take no room, and lose nothing. Noise doesn't move a peak either.
+  spec takes_a_place =
+    value >= old @floor and not is_ringing((old self).ledger().history(), old @settle, time)
+  claim if not takes_a_place {
     identical(@pending, old @pending)
       and identical(@kept, old @kept)
       and identical(@lost, old @lost)
-      and @ledger == Ledger { ..old @ledger, accepted: @ledger.accepted }
+      and @ended == old @ended
   }
 
-  // A reading is lost only if the array is still too full once the expired and hopeless have gone.
-  // With a `settle`, the merge comes just before the new jolt.
-  claim (old @ledger).lost.is_prefix_of(@ledger.lost)
-  claim every gone in @ledger.lost[(old @ledger).lost.size..] {
-    spec ended = @ledger.ended(@settle)
-    ended.could_qualify(gone, time) and ended.has_no_room_for(gone, time)
+  claim if value < @floor { @latest_peak == old @latest_peak }
+  claim if succeeds and takes_a_place {
+    @ledger().history() == (old self).ledger().with_waiting(Reading { time, value }).history()
   }
 
-  // A merge leaves no candidate that has expired or is hopeless.
-  claim if succeeds and takes_a_place and @ledger.ended(@settle).waiting.size == 0 {
-    every entry in @ledger.kept { @ledger.ended(@settle).could_qualify(entry, time) }
-  }
+  // Any merge goes by this reading's time.
+  claim @ended.lost_no_more_than_it_must(old @ended, time)
+  claim if succeeds and takes_a_place and @ended.waiting.size == 0 { @ended.is_pruned(time) }
 
   claim @kept.max_span == old @kept.max_span and @kept.top == old @kept.top
   claim @kept.capacity() == (old @kept).capacity() and @max_gap == old @max_gap
@@ -205,42 +192,32 @@ pub fn Recorder.record(edit self, time: Moment, value: i32, after_stop: Bool = f
   claim terminates
 
   if @refusal(time, after_stop) is some(why) { fail why }
-  proof ledger.time_keeps_it_sound(@ledger, @newest_time else earliest_time, time, value)
+  newest = Reading { time, value }
   @newest_time = time
-  @ledger = proof_only(@ledger.after_accepting(time, value))
+  @accepted = proof_only(@accepted + [newest])
 
-  // Grouping can do without it too. It can't displace a peak that counts, and any jolt that it
-  // would start has its peak moved by the first reading that does count.
+  // Leaving noise out before grouping gives the same jolts as leaving out small jolts after it.
+  // Noise can't displace a peak that counts, and a jolt that it started would only move its peak to
+  // the next reading that does count.
   if value < @floor { return }
 
-  if joins_latest_jolt(@pending, @settle, time) {
-    if value >= @pending.get(@pending.size - 1).value {
-      @pending.replace_newest(Reading { time, value })
-      proof ledger.new_peak_keeps_it_sound(@ledger, time, value)
-      @ledger = proof_only(@ledger.after_new_peak(time, value))
-    }
-
-    return
+  ended = match @settle {
+    some(settle) => group(edit @latest_peak, newest, settle) else return
+    none => newest
   }
 
-  // A jolt's peak can rise until the next one starts, so a full batch of jolts has waited for this.
+  @pending.push(ended)
+  proof ledger.waiting_keeps_it_sound(@ended, ended, time)
+  @ended = proof_only(@ended.with_waiting(ended))
   if @pending.is_full() {
-    merge_batch(edit @pending, edit @kept, edit @lost, edit @ledger, time)
-  }
-
-  @pending.push(Reading { time, value })
-  proof ledger.reading_keeps_it_sound(@ledger, time, value)
-  @ledger = proof_only(@ledger.after_reading(time, value))
-  prove @pending.holds(@ledger.waiting)
-  if @pending.is_full() and @settle is none {
-    merge_batch(edit @pending, edit @kept, edit @lost, edit @ledger, time)
+    merge_batch(edit @pending, edit @kept, edit @lost, edit @ended, time)
   }
 }
 
 // Why a reading with this time can't be accepted, or none if it can.
 fn Recorder.refusal(self, time: Moment, after_stop: Bool) -> Refusal? {
-  spec is_early = is_before_newest(@ledger.accepted, time)
-  spec is_ahead = not after_stop and would_jump(@ledger.accepted, time, @max_gap)
+  spec is_early = is_before_newest(@accepted, time)
+  spec is_ahead = not after_stop and would_jump(@accepted, time, @max_gap)
   claim (result is none) == not (is_early or is_ahead)
   claim (result == :before_newest_reading) == is_early and (result == :too_far_ahead) == is_ahead
 
@@ -269,10 +246,15 @@ spec fn would_jump(accepted: [Reading], time: Moment, max_gap: Duration?) -> Boo
     and time.micros() > newest.time.micros() + gap.micros()
 }
 
-fn joins_latest_jolt(peaks: Batch, settle: Duration?, time: Moment) -> Bool {
-  settle is some(ringing)
-    and peaks.size > 0
-    and is_within(peaks.get(peaks.size - 1).time, ringing, time)
+// Puts a reading in the latest jolt, or starts a new one with it. If that ends a jolt, it returns
+// that one's peak.
+fn group(edit latest_peak: Reading?, newest: Reading, settle: Duration) -> Reading? {
+  if latest_peak is some(peak) and is_within(peak.time, settle, newest.time) {
+    if newest.value >= peak.value { latest_peak = newest }
+    return none
+  }
+
+  replace(edit latest_peak, newest)
 }
 
 // Moves a full batch into the candidates, and notes any that there's no room for.
@@ -292,10 +274,7 @@ fn merge_batch(
   claim pending.size == 0 and is_in_step(kept, book) and kept.oldest <= now
   claim covers_all(lost, book.lost, kept.max_span, now)
   claim lost.is_made_of(book.lost, kept.max_span)
-  claim every entry in book.kept { book.could_qualify(entry, now) }
-  claim every gone in book.lost[(old book).lost.size..] {
-    book.could_qualify(gone, now) and book.has_no_room_for(gone, now)
-  }
+  claim book.is_pruned(now) and book.lost_no_more_than_it_must(old book, now)
 
   proof batch_can_be_merged(book, now, kept.oldest)
   proof merge_follows_ledger(book, now)
@@ -322,18 +301,18 @@ fn merge_batch(
 // the peaks of jolts count, including the latest jolt's peak so far. Nothing below the `floor`
 // does.
 pub fn Recorder.largest(self, span: Duration, now: Moment) -> Answer<List<Reading>> fails Refusal {
-  spec is_early = is_before_newest(@ledger.accepted, now)
+  spec is_early = is_before_newest(@accepted, now)
   claim fails == (is_early or span < 0s or span > @kept.max_span)
   claim (fails :before_newest_reading) == is_early
   claim if fails and not is_early { fails :span_out_of_range }
   claim if succeeds and result is :complete(found) {
-    found == @ledger.true_answer(@kept.top, span, now)
-      and found == @ledger.cut_by_hand(@settle, @floor, @kept.top, span, now)
+    found == @ledger().true_answer(@kept.top, span, now)
+      and found == ledger.cut_by_hand(@accepted, @settle, @floor, @kept.top, span, now)
   }
 
   claim if succeeds and result is :incomplete(found) {
-    @ledger.casts_doubt_on(found, @kept.top, span, now)
-      and @ledger.is_partial_answer(found, @kept.top, span, now)
+    @ledger().casts_doubt_on(found, @kept.top, span, now)
+      and @ledger().is_partial_answer(found, @kept.top, span, now)
   }
 
   claim if succeeds
@@ -359,7 +338,7 @@ pub fn Recorder.largest(self, span: Duration, now: Moment) -> Answer<List<Readin
 // If `out` has room for fewer than `top`, it asks for just that many of the largest.
 pub fn Recorder.largest_into(self, edit out: [Reading], span: Duration, now: Moment) -> Answer<Size>
     fails Refusal {
-  spec is_early = is_before_newest(@ledger.accepted, now)
+  spec is_early = is_before_newest(@accepted, now)
   claim fails == (is_early or span < 0s or span > @kept.max_span)
   claim (fails :before_newest_reading) == is_early
   claim if fails and not is_early { fails :span_out_of_range }
@@ -370,13 +349,13 @@ pub fn Recorder.largest_into(self, edit out: [Reading], span: Duration, now: Mom
   }
 
   claim if succeeds and result is :complete(size) {
-    out[..size] == @ledger.true_answer(count, span, now)
-      and out[..size] == @ledger.cut_by_hand(@settle, @floor, count, span, now)
+    out[..size] == @ledger().true_answer(count, span, now)
+      and out[..size] == ledger.cut_by_hand(@accepted, @settle, @floor, count, span, now)
   }
 
   claim if succeeds and result is :incomplete(size) {
-    @ledger.casts_doubt_on(out[..size], count, span, now)
-      and @ledger.is_partial_answer(out[..size], count, span, now)
+    @ledger().casts_doubt_on(out[..size], count, span, now)
+      and @ledger().is_partial_answer(out[..size], count, span, now)
   }
 
   claim if succeeds and result is :complete(size) | :incomplete(size) and @settle is some(ringing) {
@@ -398,44 +377,48 @@ pub fn Recorder.largest_into(self, edit out: [Reading], span: Duration, now: Mom
   spec as_of = @newest_time else earliest_time
   var size: Size = 0
   for at, candidate in @kept.largest_first() {
-    invariant size < wanted and out[..size] == as_readings(in_span(@ledger.kept[..at], span, now))
+    invariant size < wanted and out[..size] == as_readings(in_span(@ledger().kept[..at], span, now))
     invariant every rest in size..out.size { out[rest] == (old out)[rest] }
 
-    proof scan_step(@ledger.kept, at, span, now)
-    prove candidate.reading() == @ledger.kept[at].reading()
+    proof scan_step(@ledger().kept, at, span, now)
+    prove candidate.reading() == @ledger().kept[at].reading()
     if not is_within(candidate.time, span, now) { continue }
     out[size] = candidate.reading()
     size += 1
     if size == wanted { break }
   }
 
-  prove out[..size] == as_readings(in_span(@ledger.kept, span, now).first_items(wanted))
-  proof kept_are_ranked(@ledger, as_of, span, now)
+  prove out[..size] == as_readings(in_span(@ledger().kept, span, now).first_items(wanted))
+  proof kept_are_ranked(@ledger(), as_of, span, now)
 
   // Merging the pending readings early could cause an overflow, so they're read where they are.
   for at in 0..@pending.size {
     invariant size <= wanted
     invariant out[..size]
-      == as_readings(best_in(@ledger.kept + @ledger.waiting[..at], wanted, span, now))
+      == as_readings(best_in(@ledger().kept + @ledger().waiting[..at], wanted, span, now))
     invariant every rest in size..out.size { out[rest] == (old out)[rest] }
 
-    proof pending_step(@ledger, as_of, at, wanted, span, now)
+    proof pending_step(@ledger(), as_of, at, wanted, span, now)
     newer = @pending.get(at)
-    prove newer == @ledger.waiting[at].reading()
+    prove newer == @ledger().waiting[at].reading()
     prove out[..wanted][..size] == out[..size]
     if is_within(newer.time, span, now) { size = insert_newest(edit out[..wanted], size, newer) }
   }
 
+  // The latest jolt counts at once, with its peak so far.
+  if @latest_peak is some(peak) and is_within(peak.time, span, now) {
+    size = insert_newest(edit out[..wanted], size, peak)
+  }
+
   cutoff = if size == wanted { some(out[size - 1].value) } else { none }
-  prove @ledger.kept + @ledger.waiting[..@pending.size] == @ledger.held()
-  prove out[..size] == as_readings(best_in(@ledger.held(), wanted, span, now))
-  proof ledger.answer_is_apart(@ledger, as_of, @settle, @floor, wanted, span, now)
-  proof ledger.floor_can_come_first(@ledger, as_of, @settle, @floor, wanted, span, now)
-  proof ledger.held_readings_answer(@ledger, as_of, wanted, span, now)
+  prove out[..size] == as_readings(best_in(@ledger().held(), wanted, span, now))
+  proof ledger.answer_is_apart(@ledger(), as_of, @accepted, @settle, @floor, wanted, span, now)
+  proof ledger.floor_can_come_first(@ledger(), as_of, @accepted, @settle, @floor, wanted, span, now)
+  proof ledger.held_readings_answer(@ledger(), as_of, wanted, span, now)
   prove if not @lost.could_affect(span, now, cutoff) {
-    ledger.no_loss_matters(@ledger, wanted, span, now)
+    ledger.no_loss_matters(@ledger(), wanted, span, now)
   } by {
-    prove every gone in @ledger.lost {
+    prove every gone in @ledger().lost {
       if gone.is_in(span, now) { @lost.covers(gone.reading()) }
     }
   }

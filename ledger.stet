@@ -13,9 +13,7 @@ pub spec data Ledger {
   max_span: Duration,
   top: Int,
   capacity: Int,
-  // Every reading that wasn't refused.
-  accepted: List<Reading> = [],
-  // The ones that count, which reach the `floor`, and with a `settle` are just the peaks: those
+  // The readings that count, which reach the `floor`, and with a `settle` are just the peaks: those
   // that have been through a merge, and those that wait for the next.
   merged: List<Entry> = [],
   waiting: List<Entry> = [],
@@ -29,30 +27,16 @@ pub spec fn Ledger.history(self) -> [Entry] { @merged + @waiting }
 // The readings that are still in the recorder's memory.
 pub spec fn Ledger.held(self) -> [Entry] { @kept + @waiting }
 
-pub spec fn Ledger.is_grouped_by(self, settle: Duration?, floor: i32) -> Bool {
-  is_in_time_order(@accepted) and @history() == peaks_of(reaching(@accepted, floor), settle)
+// The step for a reading that counts. It takes the next number, and waits for a merge.
+pub spec fn Ledger.with_waiting(self, counting: Reading) -> Ledger {
+  entry = Entry { number: @history().size, time: counting.time, value: counting.value }
+  Ledger { ..self, waiting: @waiting + [entry] }
 }
 
-pub spec fn Ledger.after_accepting(self, time: Moment, value: i32) -> Ledger {
-  Ledger { ..self, accepted: @accepted + [Reading { time, value }] }
-}
-
-pub spec fn Ledger.after_reading(self, time: Moment, value: i32) -> Ledger {
-  Ledger { ..self, waiting: @waiting + [Entry { number: @history().size, time, value }] }
-}
-
-// A jolt keeps its number when its peak moves, so it can't beat another twice.
-pub spec fn Ledger.after_new_peak(self, time: Moment, value: i32) -> Ledger {
-  @without_latest_jolt().after_reading(time, value)
-}
-
-pub spec fn Ledger.without_latest_jolt(self) -> Ledger {
-  Ledger { ..self, waiting: @waiting[..max(@waiting.size - 1, 0)] }
-}
-
-// What a merge goes by. With a `settle`, the latest jolt hasn't ended, since its peak could rise.
-pub spec fn Ledger.ended(self, settle: Duration?) -> Ledger {
-  if settle is none { self } else { @without_latest_jolt() }
+// A jolt that hasn't ended counts as if it had. It has one number however often its peak moves, so
+// it can't beat another twice.
+pub spec fn Ledger.with_latest(self, peak: Reading?) -> Ledger {
+  if peak is some(so_far) { @with_waiting(so_far) } else { self }
 }
 
 // Whether a reading has neither expired nor been beaten often enough.
@@ -81,6 +65,18 @@ pub spec fn Ledger.after_merge(self, now: Moment) -> Ledger {
 pub spec fn Ledger.has_no_room_for(self, gone: Entry, now: Moment) -> Bool {
   @kept.size == @capacity
     and every entry in @kept { entry.outranks(gone) and @could_qualify(entry, now) }
+}
+
+// Whether no candidate has expired or is hopeless, as a merge leaves them.
+pub spec fn Ledger.is_pruned(self, now: Moment) -> Bool {
+  every entry in @kept { @could_qualify(entry, now) }
+}
+
+// A reading is lost only if the array is still too full once the expired and hopeless have gone.
+pub spec fn Ledger.lost_no_more_than_it_must(self, before: Ledger, now: Moment) -> Bool {
+  before.lost.is_prefix_of(@lost) and every gone in @lost[before.lost.size..] {
+    @could_qualify(gone, now) and @has_no_room_for(gone, now)
+  }
 }
 
 // The readings are numbered in order of arrival, and none is later than `now`.
@@ -121,15 +117,15 @@ pub spec fn Ledger.true_answer(self, count: Int, span: Duration, now: Moment) ->
 
 // The same, from every accepted reading, however small: group them, sort the span's peaks, and only
 // then leave out those below the `floor`.
-pub spec fn Ledger.cut_by_hand(
-  self,
+pub spec fn cut_by_hand(
+  accepted: [Reading],
   settle: Duration?,
   floor: i32,
   count: Int,
   span: Duration,
   now: Moment,
 ) -> [Reading] {
-  sorted = as_readings(ranking(in_span(peaks_of(@accepted, settle), span, now)))
+  sorted = as_readings(ranking(in_span(peaks_of(accepted, settle), span, now)))
   reaching(sorted, floor).first_items(max(count, 0))
 }
 

@@ -124,20 +124,22 @@ pub proof fn held_readings_answer(
 pub proof fn answer_is_apart(
   book: Ledger,
   newest: Moment,
+  accepted: [Reading],
   settle: Duration?,
   floor: i32,
   count: Int,
   span: Duration,
   now: Moment,
 ) {
-  require book.is_sound(newest), book.is_grouped_by(settle, floor)
+  require book.is_sound(newest), is_in_time_order(accepted)
+  require book.history() == peaks_of(reaching(accepted, floor), settle)
   require if settle is some(ringing) { ringing > 0s }
 
   spec found = best_in(book.held(), count, span, now)
   claim if settle is some(ringing) { grouping.are_apart(as_readings(found), ringing) }
 
   ringing = settle else return
-  grouping.peaks_are_apart(reaching(book.accepted, floor), ringing)
+  grouping.peaks_are_apart(reaching(accepted, floor), ringing)
   held_are_among_all(book, newest, span, now)
   prove every entry in found { book.history().has(entry) }
 }

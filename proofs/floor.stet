@@ -154,20 +154,22 @@ proof fn peaks_are_numbered(readings: [Reading], settle: Duration?) {
 pub proof fn floor_can_come_first(
   book: Ledger,
   newest: Moment,
+  accepted: [Reading],
   settle: Duration?,
   floor: i32,
   count: Int,
   span: Duration,
   now: Moment,
 ) {
-  require book.is_sound(newest), book.is_grouped_by(settle, floor), count >= 0
+  require book.is_sound(newest), is_in_time_order(accepted), count >= 0
+  require book.history() == peaks_of(reaching(accepted, floor), settle)
   require if settle is some(ringing) { ringing > 0s }
-  claim book.true_answer(count, span, now) == book.cut_by_hand(settle, floor, count, span, now)
+  claim book.true_answer(count, span, now) == cut_by_hand(accepted, settle, floor, count, span, now)
   claim every found in as_readings(best_in(book.held(), count, span, now)) { found.value >= floor }
 
-  floor_can_come_before_grouping(book.accepted, settle, floor)
-  peaks_are_numbered(book.accepted, settle)
-  floor_can_come_before_sorting(peaks_of(book.accepted, settle), book.history(), floor, span, now)
+  floor_can_come_before_grouping(accepted, settle, floor)
+  peaks_are_numbered(accepted, settle)
+  floor_can_come_before_sorting(peaks_of(accepted, settle), book.history(), floor, span, now)
   held_are_among_all(book, newest, span, now)
   prove every at, entry in book.history() { entry.value >= floor } by {
     prove as_readings(book.history())[at] == entry.reading()

@@ -1,19 +1,8 @@
 part of ledger
 
-pub proof fn reading_keeps_it_sound(book: Ledger, time: Moment, value: i32) {
-  require book.is_sound(time)
-  claim book.after_reading(time, value).is_sound(time)
-}
-
-pub proof fn time_keeps_it_sound(book: Ledger, newest: Moment, time: Moment, value: i32) {
-  require book.is_sound(newest), time >= newest
-  claim book.after_accepting(time, value).is_sound(time)
-}
-
-// A peak only rises, so whatever its jolt had beaten stays beaten.
-pub proof fn new_peak_keeps_it_sound(book: Ledger, time: Moment, value: i32) {
-  require book.is_sound(time), book.waiting.last() is some(peak) and value >= peak.value
-  claim book.after_new_peak(time, value).is_sound(time)
+pub proof fn waiting_keeps_it_sound(book: Ledger, counting: Reading, now: Moment) {
+  require book.is_sound(counting.time), counting.time <= now
+  claim book.with_waiting(counting).is_sound(now)
 }
 
 // The merged readings have the lower numbers, and the waiting ones the higher.
@@ -58,10 +47,7 @@ pub proof fn merge_loses_no_more_than_it_must(book: Ledger, now: Moment) {
   require book.is_sound(now), book.capacity >= 0
 
   spec next = book.after_merge(now)
-  claim every entry in next.kept { next.could_qualify(entry, now) }
-  claim every gone in next.lost[book.lost.size..] {
-    next.could_qualify(gone, now) and next.has_no_room_for(gone, now)
-  }
+  claim next.is_pruned(now) and next.lost_no_more_than_it_must(book, now)
 
   contenders_are_ranked(book, now)
 }
