@@ -4,26 +4,20 @@
 // So readings are sorted in small batches and merged into an array of candidates, and each merge
 // counts how often a candidate has been beaten, and squeezes out the hopeless ones.
 //
-// With a `settle`, only a jolt's peak gets a place in the batch, once the jolt has ended. The
-// merges and the queries treat those peaks as they would any readings. A reading below the `floor`
-// gets no place at all.
+// shortlist.stet does that. This file decides which readings it's given, and answers queries.
 
 pub module
 
 must not panic
 
-part proofs/jolts, proofs/query
+part proofs/query
 
-import ./batch { Batch, batch_size }
-import ./candidates { Candidates, hopeful, merged, recounted, unexpired }
+import ./candidates
 import ./grouping { are_apart, is_in_time_order, is_ringing, peaks_of, reaching }
 import ./ledger { Ledger }
-import ./losses { Losses }
-import ./order {
-  Entry, as_candidates, as_readings, best_in, in_span, inserted, is_in_arrival_order, is_ranked,
-  ranking,
-}
-import ./reading { earliest_time, is_within }
+import ./order { Entry, as_readings, best_in, in_span, inserted, is_ranked, ranking }
+import ./reading { is_within }
+import ./shortlist { Shortlist }
 
 // A `time` and a `value`, which is an i32 in any unit.
 pub type Reading = reading.Reading
@@ -51,53 +45,35 @@ pub type Recorder {
   settle: Duration?,
   // With no `floor`, this is the smallest i32, which every reading reaches.
   floor: i32,
+  // Every reading that wasn't refused. Only proofs see it, and here it fits in `floor`'s padding.
+  accepted: ProofOnly<List<Reading>>,
   // The time of the newest reading that was accepted, whether or not it counts.
   newest_time: Moment?,
   // With a `settle`, the latest jolt's peak so far. It can rise until the next jolt starts.
   latest_peak: Reading?,
-  pending: Batch,
-  kept: Candidates,
-  lost: Losses,
-  ended: ProofOnly<Ledger>,
-  // Every reading that wasn't refused.
-  accepted: ProofOnly<List<Reading>>,
+  // What counts, apart from that peak.
+  shortlist: Shortlist,
 }
   claim if @max_gap is some(gap) { gap > 0s }
   claim if @settle is some(settle) { settle > 0s }
   claim is_in_time_order(@accepted) and @newest_time == @accepted.last()?.time
   // What counts is the peak of each jolt, or with no `settle`, every accepted reading, as long as
   // it reaches the `floor`.
-  claim @ended.with_latest(@latest_peak).history() == peaks_of(reaching(@accepted, @floor), @settle)
-  // With a `settle`, the latest jolt waits outside the batch. Nothing else does.
+  claim @shortlist.ledger.with_latest(@latest_peak).history()
+    == peaks_of(reaching(@accepted, @floor), @settle)
+  // With a `settle`, the latest jolt waits outside the shortlist. Nothing else does.
   claim (@latest_peak is not none)
-    == (@settle is not none and @ended.with_latest(@latest_peak).history().size > 0)
-  // A reading is dropped only when it has expired, been beaten `top` times, or been lost.
-  claim @ended.with_latest(@latest_peak).is_sound(@newest_time else earliest_time)
-  // The ledger says what the recorder really holds.
-  claim @pending.holds(@ended.waiting) and is_in_step(@kept, @ended)
-  claim @kept.oldest <= (@newest_time else earliest_time)
-    and every entry in @ended.with_latest(@latest_peak).waiting { @kept.oldest <= entry.time }
-  // A merge follows every 64th reading that enters the batch, and no other.
-  claim @pending.size == @ended.history().size % 64
-  // The summary stands in for every loss that hasn't expired, and makes none up.
-  claim covers_all(@lost, @ended.lost, @kept.max_span, @newest_time else earliest_time)
-  claim @lost.is_made_of(@ended.lost, @kept.max_span)
+    == (@settle is not none and @shortlist.ledger.with_latest(@latest_peak).history().size > 0)
+  // Nothing that the shortlist has is later than what it's still to be given.
+  claim every time: Moment {
+    is_before_newest(@accepted, time) or @shortlist.as_of <= time
+  }
+  claim if @latest_peak is some(peak) {
+    @shortlist.as_of <= peak.time and @newest_time is some(newest) and peak.time <= newest
+  }
 
 // The model that answers are judged by, in which the latest jolt counts with its peak so far.
-spec fn Recorder.ledger(self) -> Ledger { @ended.with_latest(@latest_peak) }
-
-spec fn covers_all(summary: Losses, lost: [Entry], max_span: Duration, now: Moment) -> Bool {
-  every gone in lost {
-    if gone.is_in(max_span, now) { summary.covers(gone.reading()) }
-  }
-}
-
-spec fn is_in_step(kept: Candidates, book: Ledger) -> Bool {
-  kept.largest_first() == as_candidates(book.kept, book.merged)
-    and kept.max_span == book.max_span
-    and kept.top == book.top
-    and kept.capacity() == book.capacity
-}
+spec fn Recorder.ledger(self) -> Ledger { @shortlist.ledger.with_latest(@latest_peak) }
 
 // Makes a recorder that finds the `top` largest readings in any span of up to `max_span`. It has
 // room for `capacity` candidates, at 16 bytes each, and never allocates again. With no `capacity`,
@@ -116,9 +92,9 @@ pub fn Recorder.new(
   require max_span > 0s, if max_gap is some(gap) { gap > 0s }
   require if settle is some(ringing) { ringing > 0s }
   require if capacity is some(given) { given >= top }
-  claim result.kept.max_span == max_span and result.kept.top == top and result.max_gap == max_gap
-  claim result.kept.capacity() == (capacity else default_capacity(top))
-  claim result.settle == settle
+  claim result.shortlist.kept.max_span == max_span and result.shortlist.kept.top == top
+  claim result.shortlist.kept.capacity() == (capacity else default_capacity(top))
+  claim result.max_gap == max_gap and result.settle == settle
   claim every value: i32 {
     (value < result.floor) == (floor is some(given) and value < given)
   }
@@ -126,18 +102,14 @@ pub fn Recorder.new(
   claim result.accepted == [] and result.ledger().history() == []
   claim result.newest_time is none
 
-  room = capacity else default_capacity(top)
   Recorder {
     max_gap,
     settle,
     floor: floor else i32.min_value(),
+    accepted: proof_only([]),
     newest_time: none,
     latest_peak: none,
-    pending: Batch.new(),
-    kept: Candidates.new(max_span, top, room),
-    lost: Losses.new(),
-    ended: proof_only(Ledger { max_span, top, capacity: room }),
-    accepted: proof_only([]),
+    shortlist: Shortlist.new(max_span, top, capacity else default_capacity(top)),
   }
 }
 
@@ -169,25 +141,20 @@ pub fn Recorder.record(edit self, time: Moment, value: i32, after_stop: Bool = f
   // Noise and a jolt's ringing take no room, and lose nothing. Noise doesn't move a peak either.
   spec takes_a_place =
     value >= old @floor and not is_ringing((old self).ledger().history(), old @settle, time)
-  claim if not takes_a_place {
-    identical(@pending, old @pending)
-      and identical(@kept, old @kept)
-      and identical(@lost, old @lost)
-      and @ended == old @ended
-  }
-
+  claim if not takes_a_place { identical(@shortlist, old @shortlist) }
   claim if value < @floor { @latest_peak == old @latest_peak }
   claim if succeeds and takes_a_place {
     @ledger().history() == (old self).ledger().with_waiting(Reading { time, value }).history()
   }
 
   // Any merge goes by this reading's time.
-  claim @ended.lost_no_more_than_it_must(old @ended, time)
-  claim if succeeds and takes_a_place and @ended.waiting.size == 0 { @ended.is_pruned(time) }
+  claim @shortlist.ledger.lost_no_more_than_it_must(old @shortlist.ledger, time)
+  claim if succeeds and takes_a_place and @shortlist.ledger.waiting.size == 0 {
+    @shortlist.ledger.is_pruned(time)
+  }
 
-  claim @kept.max_span == old @kept.max_span and @kept.top == old @kept.top
-  claim @kept.capacity() == (old @kept).capacity() and @max_gap == old @max_gap
-  claim @settle == old @settle and @floor == old @floor
+  claim @shortlist.has_settings_of(old @shortlist)
+  claim @max_gap == old @max_gap and @settle == old @settle and @floor == old @floor
   claim never allocates
   claim terminates
 
@@ -206,12 +173,7 @@ pub fn Recorder.record(edit self, time: Moment, value: i32, after_stop: Bool = f
     none => newest
   }
 
-  @pending.push(ended)
-  proof ledger.waiting_keeps_it_sound(@ended, ended, time)
-  @ended = proof_only(@ended.with_waiting(ended))
-  if @pending.is_full() {
-    merge_batch(edit @pending, edit @kept, edit @lost, edit @ended, time)
-  }
+  @shortlist.add(ended, now: time)
 }
 
 // Why a reading with this time can't be accepted, or none if it can.
@@ -249,51 +211,12 @@ spec fn would_jump(accepted: [Reading], time: Moment, max_gap: Duration?) -> Boo
 // Puts a reading in the latest jolt, or starts a new one with it. If that ends a jolt, it returns
 // that one's peak.
 fn group(edit latest_peak: Reading?, newest: Reading, settle: Duration) -> Reading? {
-  if latest_peak is some(peak) and is_within(peak.time, settle, newest.time) {
-    if newest.value >= peak.value { latest_peak = newest }
+  if edit latest_peak is some(peak) and is_within(peak.time, settle, newest.time) {
+    if newest.value >= peak.value { peak = newest }
     return none
   }
 
   replace(edit latest_peak, newest)
-}
-
-// Moves a full batch into the candidates, and notes any that there's no room for.
-fn merge_batch(
-  edit pending: Batch,
-  edit kept: Candidates,
-  edit lost: Losses,
-  edit book: ProofOnly<Ledger>,
-  now: Moment,
-) {
-  require pending.is_full()
-  proved require book.is_sound(now), pending.holds(book.waiting), is_in_step(kept, book)
-  proved require kept.oldest <= now, every entry in book.waiting { kept.oldest <= entry.time }
-  proved require covers_all(lost, book.lost, kept.max_span, now)
-  proved require lost.is_made_of(book.lost, kept.max_span)
-  claim book == (old book).after_merge(now) and book.is_sound(now)
-  claim pending.size == 0 and is_in_step(kept, book) and kept.oldest <= now
-  claim covers_all(lost, book.lost, kept.max_span, now)
-  claim lost.is_made_of(book.lost, kept.max_span)
-  claim book.is_pruned(now) and book.lost_no_more_than_it_must(old book, now)
-
-  proof batch_can_be_merged(book, now, kept.oldest)
-  proof merge_follows_ledger(book, now)
-  proof ledger.merge_keeps_it_sound(book, now)
-  proof ledger.merge_loses_no_more_than_it_must(book, now)
-  kept.merge(pending.drain_sorted(), now)
-  spec earlier = book.lost
-  spec overflow = book.contenders(now)[kept.largest_first().size..]
-  book = proof_only(book.after_merge(now))
-  prove book.lost == earlier + overflow
-  prove kept.overflow() == as_candidates(overflow, book.merged)
-  prove is_in_step(kept, book)
-  for done, dropped in kept.overflow() {
-    invariant covers_all(lost, earlier + overflow[..done], kept.max_span, now)
-
-    prove dropped.reading() == overflow[done].reading()
-
-    lost.add(dropped.reading(), kept.max_span, now, proof_only(book.lost))
-  }
 }
 
 // Returns the `top` largest readings that are less than `span` old at `now`, or all of them if
@@ -302,17 +225,17 @@ fn merge_batch(
 // does.
 pub fn Recorder.largest(self, span: Duration, now: Moment) -> Answer<List<Reading>> fails Refusal {
   spec is_early = is_before_newest(@accepted, now)
-  claim fails == (is_early or span < 0s or span > @kept.max_span)
+  claim fails == (is_early or span < 0s or span > @shortlist.kept.max_span)
   claim (fails :before_newest_reading) == is_early
   claim if fails and not is_early { fails :span_out_of_range }
   claim if succeeds and result is :complete(found) {
-    found == @ledger().true_answer(@kept.top, span, now)
-      and found == ledger.cut_by_hand(@accepted, @settle, @floor, @kept.top, span, now)
+    found == @ledger().true_answer(@shortlist.kept.top, span, now)
+      and found == ledger.cut_by_hand(@accepted, @settle, @floor, @shortlist.kept.top, span, now)
   }
 
   claim if succeeds and result is :incomplete(found) {
-    @ledger().casts_doubt_on(found, @kept.top, span, now)
-      and @ledger().is_partial_answer(found, @kept.top, span, now)
+    @ledger().casts_doubt_on(found, @shortlist.kept.top, span, now)
+      and @ledger().is_partial_answer(found, @shortlist.kept.top, span, now)
   }
 
   claim if succeeds
@@ -327,7 +250,7 @@ pub fn Recorder.largest(self, span: Duration, now: Moment) -> Answer<List<Readin
 
   claim terminates
 
-  var found = List.filled(@kept.top, Reading { time: now, value: 0 })
+  var found = List.filled(@shortlist.kept.top, Reading { time: now, value: 0 })
   match @largest_into(edit found, span, now) {
     :complete(size) => :complete(found[..size].list())
     :incomplete(size) => :incomplete(found[..size].list())
@@ -339,11 +262,11 @@ pub fn Recorder.largest(self, span: Duration, now: Moment) -> Answer<List<Readin
 pub fn Recorder.largest_into(self, edit out: [Reading], span: Duration, now: Moment) -> Answer<Size>
     fails Refusal {
   spec is_early = is_before_newest(@accepted, now)
-  claim fails == (is_early or span < 0s or span > @kept.max_span)
+  claim fails == (is_early or span < 0s or span > @shortlist.kept.max_span)
   claim (fails :before_newest_reading) == is_early
   claim if fails and not is_early { fails :span_out_of_range }
   claim if fails { out == old out }
-  spec count = min((old out).size, @kept.top)
+  spec count = min((old out).size, @shortlist.kept.top)
   claim if succeeds and result is :complete(size) | :incomplete(size) {
     size <= count and every at in size..out.size { out[at] == (old out)[at] }
   }
@@ -370,13 +293,13 @@ pub fn Recorder.largest_into(self, edit out: [Reading], span: Duration, now: Mom
   claim terminates
 
   if @newest_time is some(newest) and now < newest { fail :before_newest_reading }
-  if span < 0s or span > @kept.max_span { fail :span_out_of_range }
-  wanted = min(out.size, @kept.top)
+  if span < 0s or span > @shortlist.kept.max_span { fail :span_out_of_range }
+  wanted = min(out.size, @shortlist.kept.top)
   if wanted == 0 { return :complete(0) }
 
-  spec as_of = @newest_time else earliest_time
+  spec as_of = @latest_peak?.time else @shortlist.as_of
   var size: Size = 0
-  for at, candidate in @kept.largest_first() {
+  for at, candidate in @shortlist.kept.largest_first() {
     invariant size < wanted and out[..size] == as_readings(in_span(@ledger().kept[..at], span, now))
     invariant every rest in size..out.size { out[rest] == (old out)[rest] }
 
@@ -392,14 +315,14 @@ pub fn Recorder.largest_into(self, edit out: [Reading], span: Duration, now: Mom
   proof kept_are_ranked(@ledger(), as_of, span, now)
 
   // Merging the pending readings early could cause an overflow, so they're read where they are.
-  for at in 0..@pending.size {
+  for at in 0..@shortlist.pending.size {
     invariant size <= wanted
     invariant out[..size]
       == as_readings(best_in(@ledger().kept + @ledger().waiting[..at], wanted, span, now))
     invariant every rest in size..out.size { out[rest] == (old out)[rest] }
 
     proof pending_step(@ledger(), as_of, at, wanted, span, now)
-    newer = @pending.get(at)
+    newer = @shortlist.pending.get(at)
     prove newer == @ledger().waiting[at].reading()
     prove out[..wanted][..size] == out[..size]
     if is_within(newer.time, span, now) { size = insert_newest(edit out[..wanted], size, newer) }
@@ -415,15 +338,15 @@ pub fn Recorder.largest_into(self, edit out: [Reading], span: Duration, now: Mom
   proof ledger.answer_is_apart(@ledger(), as_of, @accepted, @settle, @floor, wanted, span, now)
   proof ledger.floor_can_come_first(@ledger(), as_of, @accepted, @settle, @floor, wanted, span, now)
   proof ledger.held_readings_answer(@ledger(), as_of, wanted, span, now)
-  prove if not @lost.could_affect(span, now, cutoff) {
+  prove if not @shortlist.lost.could_affect(span, now, cutoff) {
     ledger.no_loss_matters(@ledger(), wanted, span, now)
   } by {
     prove every gone in @ledger().lost {
-      if gone.is_in(span, now) { @lost.covers(gone.reading()) }
+      if gone.is_in(span, now) { @shortlist.lost.covers(gone.reading()) }
     }
   }
 
-  if @lost.could_affect(span, now, cutoff) { :incomplete(size) } else { :complete(size) }
+  if @shortlist.lost.could_affect(span, now, cutoff) { :incomplete(size) } else { :complete(size) }
 }
 
 // Puts a reading in its place among the older ones in `ranked[..size]`, and returns the new size.

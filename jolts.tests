@@ -1,5 +1,7 @@
 import sim
 import tasks
+import ./batch { batch_size }
+import ./tests/helpers { earliest, latest }
 
 fn second(n: Int) -> Moment { Moment.from_seconds(n) }
 
@@ -96,9 +98,8 @@ test "a lost reading that ties with an answer's last doesn't make it incomplete"
 
 test "the ends of the ranges of time and value work" {
   longest = Duration.from_seconds(Int.max_value())
-  latest_time = earliest_time + longest
-  first = Reading { time: earliest_time, value: i32.max_value() }
-  last = Reading { time: latest_time, value: i32.min_value() }
+  first = Reading { time: earliest, value: i32.max_value() }
+  last = Reading { time: latest, value: i32.min_value() }
   span = each(1us, longest)
 
   var recorder = Recorder.new(span, top: 1, capacity: 1)
@@ -121,7 +122,7 @@ test "a recorder for thousands of readings is complete while it loses only small
 // Each reading is smaller than the last, so they're all candidates, and an overflow leaves it full.
 fn room_in(take recorder: Recorder) -> Int {
   for at in 0..32 * batch_size { recorder.record(second(at), i32(-at)) }
-  recorder.kept.largest_first().size
+  recorder.shortlist.kept.largest_first().size
 }
 
 test "the default capacity grows with a top of over 20" {

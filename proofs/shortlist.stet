@@ -1,4 +1,5 @@
-part of jolts
+// Why a merge does just what the ledger says.
+part of shortlist
 
 proof fn batch_can_be_merged(book: Ledger, now: Moment, oldest: Moment) {
   require book.is_in_order(now), every entry in book.waiting { oldest <= entry.time }
