@@ -16,9 +16,10 @@ pub const blank_candidate = Candidate { time: Moment.epoch(), value: 0, beaten: 
 pub const earliest_time = Moment.checked_from_micros(-(1 << 59)) else panic("out of range")
 
 // Whether a time is recent enough for the span that ends at `now`. This compares ages, which are
-// exact, because `now - span` would be clamped at the earliest Moment.
+// exact, because `now - span` would be clamped at the earliest Moment. It subtracts microseconds,
+// which spares each call the clamping in `now - time`.
 pub fn is_within(time: Moment, span: Duration, now: Moment) -> Bool {
   claim result == (time.micros() > now.micros() - span.micros())
 
-  now - time < span
+  now.micros() - time.micros() < span.micros()
 }
