@@ -1,4 +1,5 @@
-// The newest readings, which wait here in order of arrival until there are enough to merge.
+// The readings that count and haven't been merged yet, which wait here in order of arrival until
+// there are enough. With a `settle`, they're the peaks of jolts that have ended.
 part proofs/batch
 
 import ./order { Entry, as_candidates, counted, is_in_arrival_order, ranking }

@@ -77,8 +77,9 @@ pub fn Candidates.largest_first(self) -> [Candidate] { @slots[..@size] }
 // The candidates that the last merge had no room for.
 pub fn Candidates.overflow(self) -> [Candidate] { @slots[@size..@overflow_end] }
 
-// Merges in a sorted batch, whose readings are all newer than the candidates, and whose newest is
-// from `now`. If more remain than there's room for, the smallest are left in `overflow`.
+// Merges in a sorted batch, whose readings are all newer than the candidates. What has expired goes
+// by `now`, which may be later than the whole batch. If more remain than there's room for, the
+// smallest are left in `overflow`.
 pub fn Candidates.merge(edit self, batch: [Candidate; batch_size], now: Moment) {
   proved require is_descending(batch), every incoming in batch { incoming.time >= @oldest }
   spec all = merged(recounted((old self).largest_first(), batch), batch)

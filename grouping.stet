@@ -22,7 +22,7 @@ pub spec fn peaks_of(readings: [Reading], settle: Duration?) -> [Entry] {
 
 // Whether a time is less than `settle` after the latest jolt's peak.
 pub spec fn is_ringing(peaks: [Entry], settle: Duration?, time: Moment) -> Bool {
-  settle is some(ringing) and peaks.last() is some(peak) and peak.is_in(ringing, time)
+  settle is some(given) and peaks.last() is some(peak) and peak.is_in(given, time)
 }
 
 spec fn with_peak(peaks: [Entry], peak: Reading) -> [Entry] {

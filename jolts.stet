@@ -90,7 +90,7 @@ pub fn Recorder.new(
   floor: i32? = none,
 ) -> Recorder {
   require max_span > 0s, if max_gap is some(gap) { gap > 0s }
-  require if settle is some(ringing) { ringing > 0s }
+  require if settle is some(given) { given > 0s }
   require if capacity is some(given) { given >= top }
   claim result.shortlist.kept.max_span == max_span and result.shortlist.kept.top == top
   claim result.shortlist.kept.capacity() == (capacity else default_capacity(top))
@@ -229,8 +229,9 @@ pub fn Recorder.largest(self, span: Duration, now: Moment) -> Answer<List<Readin
   claim (fails :before_newest_reading) == is_early
   claim if fails and not is_early { fails :span_out_of_range }
   claim if succeeds and result is :complete(found) {
-    found == @ledger().true_answer(@shortlist.kept.top, span, now)
-      and found == ledger.cut_by_hand(@accepted, @settle, @floor, @shortlist.kept.top, span, now)
+    found == @ledger().answer_with_floor_first(@shortlist.kept.top, span, now)
+      and found
+        == ledger.answer_with_floor_last(@accepted, @settle, @floor, @shortlist.kept.top, span, now)
   }
 
   claim if succeeds and result is :incomplete(found) {
@@ -240,8 +241,8 @@ pub fn Recorder.largest(self, span: Duration, now: Moment) -> Answer<List<Readin
 
   claim if succeeds
       and result is :complete(found) | :incomplete(found)
-      and @settle is some(ringing) {
-    are_apart(found, ringing)
+      and @settle is some(settle) {
+    are_apart(found, settle)
   }
 
   claim if succeeds and result is :complete(found) | :incomplete(found) {
@@ -272,8 +273,8 @@ pub fn Recorder.largest_into(self, edit out: [Reading], span: Duration, now: Mom
   }
 
   claim if succeeds and result is :complete(size) {
-    out[..size] == @ledger().true_answer(count, span, now)
-      and out[..size] == ledger.cut_by_hand(@accepted, @settle, @floor, count, span, now)
+    out[..size] == @ledger().answer_with_floor_first(count, span, now)
+      and out[..size] == ledger.answer_with_floor_last(@accepted, @settle, @floor, count, span, now)
   }
 
   claim if succeeds and result is :incomplete(size) {
@@ -281,8 +282,8 @@ pub fn Recorder.largest_into(self, edit out: [Reading], span: Duration, now: Mom
       and @ledger().is_partial_answer(out[..size], count, span, now)
   }
 
-  claim if succeeds and result is :complete(size) | :incomplete(size) and @settle is some(ringing) {
-    are_apart(out[..size], ringing)
+  claim if succeeds and result is :complete(size) | :incomplete(size) and @settle is some(settle) {
+    are_apart(out[..size], settle)
   }
 
   claim if succeeds and result is :complete(size) | :incomplete(size) {

@@ -110,14 +110,20 @@ pub spec fn Ledger.is_sound(self, now: Moment) -> Bool {
     and @lost_the_smallest()
 }
 
-// The first `count` readings that sorting the whole span gives.
-pub spec fn Ledger.true_answer(self, count: Int, span: Duration, now: Moment) -> [Reading] {
+// The first `count` that sorting the whole span gives, from just the readings that count. So the
+// `floor` was applied before grouping, as the recorder does.
+pub spec fn Ledger.answer_with_floor_first(
+  self,
+  count: Int,
+  span: Duration,
+  now: Moment,
+) -> [Reading] {
   as_readings(best_in(@history(), count, span, now))
 }
 
-// The same, from every accepted reading, however small: group them, sort the span's peaks, and only
-// then leave out those below the `floor`.
-pub spec fn cut_by_hand(
+// The answer that a user would work out from every accepted reading, however small: group them,
+// sort the span's peaks, and only then leave out those below the `floor`.
+pub spec fn answer_with_floor_last(
   accepted: [Reading],
   settle: Duration?,
   floor: i32,
@@ -147,7 +153,7 @@ pub spec fn Ledger.is_partial_answer(
   // It's right as far as the first reading that was lost.
   starts_right = every n in 0..count + 1 {
     if not best_in(@history(), n, span, now).any(entry => @lost.has(entry)) {
-      found.first_items(n) == @true_answer(n, span, now)
+      found.first_items(n) == @answer_with_floor_first(n, span, now)
     }
   }
 

@@ -7,12 +7,13 @@ pub data Road {
   rate: Int,
   ring_seconds: Int = 1,
   rng: random.Rng = random.new(7),
-  ringing: Int = 0,
+  // What's left of the bumps so far, before any noise is added.
+  level: Int = 0,
 }
 
 pub fn Road.next_value(edit self) -> i32 {
   fade = @ring_seconds * @rate / 5
   bump = if @rng.chance(0.1 / F64(@rate)) { @rng.below(8000) } else { 0 }
-  @ringing = @ringing * (fade - 1) / fade + bump
-  i32(@ringing + @rng.below(300))
+  @level = @level * (fade - 1) / fade + bump
+  i32(@level + @rng.below(300))
 }

@@ -102,12 +102,14 @@ pub proof fn held_readings_answer(
 
   spec found = as_readings(best_in(book.held(), count, span, now))
   claim book.is_partial_answer(found, count, span, now)
-  claim if no_loss_matters(book, count, span, now) { found == book.true_answer(count, span, now) }
+  claim if no_loss_matters(book, count, span, now) {
+    found == book.answer_with_floor_first(count, span, now)
+  }
 
   held_are_among_all(book, newest, span, now)
   prove every n in 0..count + 1 {
     if not best_in(book.history(), n, span, now).any(entry => book.lost.has(entry)) {
-      found.first_items(n) == book.true_answer(n, span, now)
+      found.first_items(n) == book.answer_with_floor_first(n, span, now)
     }
   } by {
     right_until_a_loss(book, newest, n, span, now)
@@ -133,13 +135,13 @@ pub proof fn answer_is_apart(
 ) {
   require book.is_sound(newest), is_in_time_order(accepted)
   require book.history() == peaks_of(reaching(accepted, floor), settle)
-  require if settle is some(ringing) { ringing > 0s }
+  require if settle is some(given) { given > 0s }
 
   spec found = best_in(book.held(), count, span, now)
-  claim if settle is some(ringing) { grouping.are_apart(as_readings(found), ringing) }
+  claim if settle is some(given) { grouping.are_apart(as_readings(found), given) }
 
-  ringing = settle else return
-  grouping.peaks_are_apart(reaching(accepted, floor), ringing)
+  given = settle else return
+  grouping.peaks_are_apart(reaching(accepted, floor), given)
   held_are_among_all(book, newest, span, now)
   prove every entry in found { book.history().has(entry) }
 }

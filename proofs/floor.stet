@@ -3,7 +3,7 @@
 part of ledger
 
 proof fn floor_can_come_before_grouping(readings: [Reading], settle: Duration?, floor: i32) {
-  require is_in_time_order(readings), if settle is some(ringing) { ringing > 0s }
+  require is_in_time_order(readings), if settle is some(given) { given > 0s }
   claim as_readings(peaks_of(reaching(readings, floor), settle))
     == reaching(as_readings(peaks_of(readings, settle)), floor)
 
@@ -16,14 +16,14 @@ proof fn floor_can_come_before_grouping(readings: [Reading], settle: Duration?, 
   grouping_step(older, newest, settle)
   grouping_step(reaching(older, floor), newest, settle)
   grouping.peaks_are_real(older, settle)
-  if settle is some(ringing) { grouping.peaks_are_apart(older, ringing) }
+  if settle is some(given) { grouping.peaks_are_apart(older, given) }
   floor_passes_a_step(as_readings(all), newest, settle, floor)
 }
 
 spec fn after_grouping(peaks: [Reading], newest: Reading, settle: Duration?) -> [Reading] {
-  if settle is some(ringing)
+  if settle is some(given)
       and peaks.last() is some(peak)
-      and newest.time.micros() - peak.time.micros() < ringing.micros() {
+      and newest.time.micros() - peak.time.micros() < given.micros() {
     if newest.value >= peak.value { peaks[..peaks.size - 1] + [newest] } else { peaks }
   } else {
     peaks + [newest]
@@ -38,9 +38,9 @@ proof fn grouping_step(older: [Reading], newest: Reading, settle: Duration?) {
 // Every peak but the latest has settled. So if the latest is left out, a new reading can't join the
 // one before it instead.
 proof fn floor_passes_a_step(peaks: [Reading], newest: Reading, settle: Duration?, floor: i32) {
-  require if settle is some(ringing) {
+  require if settle is some(given) {
     every at in 0..peaks.size - 1 {
-      peaks[at].time.micros() + ringing.micros() <= newest.time.micros()
+      peaks[at].time.micros() + given.micros() <= newest.time.micros()
     }
   }
 
@@ -163,8 +163,9 @@ pub proof fn floor_can_come_first(
 ) {
   require book.is_sound(newest), is_in_time_order(accepted), count >= 0
   require book.history() == peaks_of(reaching(accepted, floor), settle)
-  require if settle is some(ringing) { ringing > 0s }
-  claim book.true_answer(count, span, now) == cut_by_hand(accepted, settle, floor, count, span, now)
+  require if settle is some(given) { given > 0s }
+  claim book.answer_with_floor_first(count, span, now)
+    == answer_with_floor_last(accepted, settle, floor, count, span, now)
   claim every found in as_readings(best_in(book.held(), count, span, now)) { found.value >= floor }
 
   floor_can_come_before_grouping(accepted, settle, floor)
