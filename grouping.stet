@@ -2,7 +2,6 @@
 // is compiled.
 part proofs/grouping
 
-import ./order { Entry, as_readings }
 import ./reading { Reading }
 
 pub spec fn reaching(readings: [Reading], floor: i32) -> [Reading] {
@@ -10,23 +9,25 @@ pub spec fn reaching(readings: [Reading], floor: i32) -> [Reading] {
 }
 
 // The peak of each jolt, in order of arrival. With no `settle`, each reading stands alone.
-pub spec fn peaks_of(readings: [Reading], settle: Duration?) -> [Entry] {
+pub spec fn peaks_of(readings: [Reading], settle: Duration?) -> [Reading] {
   opaque
 
   newest = readings.last() else return []
-  peaks = peaks_of(readings[..readings.size - 1], settle)
-  if not is_ringing(peaks, settle, newest.time) { return with_peak(peaks, newest) }
+  after_grouping(peaks_of(readings[..readings.size - 1], settle), newest, settle)
+}
+
+// The peaks once one more reading has joined the latest jolt, or started a new one.
+pub spec fn after_grouping(peaks: [Reading], newest: Reading, settle: Duration?) -> [Reading] {
+  if not is_ringing(peaks, settle, newest.time) { return peaks + [newest] }
   latest = peaks.size - 1
-  if newest.value >= peaks[latest].value { with_peak(peaks[..latest], newest) } else { peaks }
+  if newest.value >= peaks[latest].value { peaks[..latest] + [newest] } else { peaks }
 }
 
 // Whether a time is less than `settle` after the latest jolt's peak.
-pub spec fn is_ringing(peaks: [Entry], settle: Duration?, time: Moment) -> Bool {
-  settle is some(given) and peaks.last() is some(peak) and peak.is_in(given, time)
-}
-
-spec fn with_peak(peaks: [Entry], peak: Reading) -> [Entry] {
-  peaks + [Entry { number: peaks.size, time: peak.time, value: peak.value }]
+pub spec fn is_ringing(peaks: [Reading], settle: Duration?, time: Moment) -> Bool {
+  settle is some(given)
+    and peaks.last() is some(peak)
+    and time.micros() - peak.time.micros() < given.micros()
 }
 
 // Whether any two of these are at least `settle` apart.

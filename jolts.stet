@@ -59,7 +59,7 @@ pub type Recorder {
   claim is_in_time_order(@accepted) and @newest_time == @accepted.last()?.time
   // What counts is the peak of each jolt, or with no `settle`, every accepted reading, as long as
   // it reaches the `floor`.
-  claim @shortlist.ledger.with_latest(@latest_peak).history()
+  claim @shortlist.ledger.with_latest(@latest_peak).counting()
     == peaks_of(reaching(@accepted, @floor), @settle)
   // With a `settle`, the latest jolt waits outside the shortlist. Nothing else does.
   claim (@latest_peak is not none)
@@ -140,11 +140,11 @@ pub fn Recorder.record(edit self, time: Moment, value: i32, after_stop: Bool = f
 
   // Noise and a jolt's ringing take no room, and lose nothing. Noise doesn't move a peak either.
   spec takes_a_place =
-    value >= old @floor and not is_ringing((old self).ledger().history(), old @settle, time)
+    value >= old @floor and not is_ringing((old self).ledger().counting(), old @settle, time)
   claim if not takes_a_place { identical(@shortlist, old @shortlist) }
   claim if value < @floor { @latest_peak == old @latest_peak }
   claim if succeeds and takes_a_place {
-    @ledger().history() == (old self).ledger().with_waiting(Reading { time, value }).history()
+    @ledger().counting() == (old self).ledger().counting() + [Reading { time, value }]
   }
 
   // Any merge goes by this reading's time.

@@ -2,10 +2,10 @@
 // proofs can see, and is proved to keep in step with it.
 part proofs/ledger, proofs/answers, proofs/floor
 
-import ./grouping { is_in_time_order, peaks_of, reaching }
+import ./grouping { after_grouping, is_in_time_order, peaks_of, reaching }
 import ./order {
-  Entry, as_readings, best_in, could_matter, in_span, inserted, is_in_arrival_order, is_ranked,
-  ranking,
+  Entry, as_readings, best_in, could_matter, in_span, inserted, is_in_arrival_order, is_numbered,
+  is_ranked, numbered, ranking,
 }
 import ./reading { Reading }
 
@@ -23,6 +23,9 @@ pub spec data Ledger {
 }
 
 pub spec fn Ledger.history(self) -> [Entry] { @merged + @waiting }
+
+// The same without their numbers.
+pub spec fn Ledger.counting(self) -> [Reading] { as_readings(@history()) }
 
 // The readings that are still in the recorder's memory.
 pub spec fn Ledger.held(self) -> [Entry] { @kept + @waiting }
@@ -100,7 +103,7 @@ pub spec fn Ledger.lost_the_smallest(self) -> Bool {
   }
 }
 
-// What's true between any two calls. `now` is the time of the newest reading.
+// What's true between any two calls. No reading is later than `now`, and expiry goes by it.
 pub spec fn Ledger.is_sound(self, now: Moment) -> Bool {
   @is_in_order(now)
     and is_ranked(@kept)
@@ -131,7 +134,7 @@ pub spec fn answer_with_floor_last(
   span: Duration,
   now: Moment,
 ) -> [Reading] {
-  sorted = as_readings(ranking(in_span(peaks_of(accepted, settle), span, now)))
+  sorted = as_readings(ranking(in_span(numbered(peaks_of(accepted, settle)), span, now)))
   reaching(sorted, floor).first_items(max(count, 0))
 }
 

@@ -86,6 +86,18 @@ pub spec fn could_matter(
 
 pub spec fn as_readings(entries: [Entry]) -> [Reading] { entries.map(entry => entry.reading()) }
 
+// Some readings as entries, in their order of arrival.
+pub spec fn numbered(readings: [Reading]) -> [Entry] {
+  claim is_numbered(result) and as_readings(result) == readings
+
+  range_list(0, readings.size)
+    .map(at => Entry { number: at, time: readings[at].time, value: readings[at].value })
+}
+
+pub spec fn is_numbered(entries: [Entry]) -> Bool {
+  every at, entry in entries { entry.number == at }
+}
+
 // The form in which the code should hold some entries, once it has seen `history`.
 pub spec fn as_candidates(entries: [Entry], history: [Entry]) -> [Candidate] {
   entries.map(entry => counted(entry.time, entry.value, entry.times_beaten(history)))

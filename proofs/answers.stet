@@ -134,7 +134,7 @@ pub proof fn answer_is_apart(
   now: Moment,
 ) {
   require book.is_sound(newest), is_in_time_order(accepted)
-  require book.history() == peaks_of(reaching(accepted, floor), settle)
+  require book.counting() == peaks_of(reaching(accepted, floor), settle)
   require if settle is some(given) { given > 0s }
 
   spec found = best_in(book.held(), count, span, now)

@@ -4,35 +4,18 @@ part of ledger
 
 proof fn floor_can_come_before_grouping(readings: [Reading], settle: Duration?, floor: i32) {
   require is_in_time_order(readings), if settle is some(given) { given > 0s }
-  claim as_readings(peaks_of(reaching(readings, floor), settle))
-    == reaching(as_readings(peaks_of(readings, settle)), floor)
+  claim peaks_of(reaching(readings, floor), settle) == reaching(peaks_of(readings, settle), floor)
 
   newest = readings.last() else return
   older = readings[..readings.size - 1]
   floor_can_come_before_grouping(older, settle, floor)
-  (all, counting) = (peaks_of(older, settle), peaks_of(reaching(older, floor), settle))
   prove readings == older + [newest]
   prove reaching(readings, floor) == reaching(older, floor) + reaching([newest], floor)
-  grouping_step(older, newest, settle)
-  grouping_step(reaching(older, floor), newest, settle)
+  grouping.grouping_step(older, newest, settle)
+  grouping.grouping_step(reaching(older, floor), newest, settle)
   grouping.peaks_are_real(older, settle)
   if settle is some(given) { grouping.peaks_are_apart(older, given) }
-  floor_passes_a_step(as_readings(all), newest, settle, floor)
-}
-
-spec fn after_grouping(peaks: [Reading], newest: Reading, settle: Duration?) -> [Reading] {
-  if settle is some(given)
-      and peaks.last() is some(peak)
-      and newest.time.micros() - peak.time.micros() < given.micros() {
-    if newest.value >= peak.value { peaks[..peaks.size - 1] + [newest] } else { peaks }
-  } else {
-    peaks + [newest]
-  }
-}
-
-proof fn grouping_step(older: [Reading], newest: Reading, settle: Duration?) {
-  claim as_readings(peaks_of(older + [newest], settle))
-    == after_grouping(as_readings(peaks_of(older, settle)), newest, settle)
+  floor_passes_a_step(peaks_of(older, settle), newest, settle, floor)
 }
 
 // Every peak but the latest has settled. So if the latest is left out, a new reading can't join the
@@ -111,12 +94,12 @@ proof fn floor_can_come_before_sorting(
   floor_can_come_before_sorting(older, older_counting, floor, span, now)
 
   // On both sides, it wins any tie.
-  sorted_are_older(older, span, now)
-  sorted_are_older(older_counting, span, now)
+  order.sorted_are_older(older, span, now)
+  order.sorted_are_older(older_counting, span, now)
 
   // Each side's sort is one insertion further on, if the newest is in the span.
-  sorting_step(older, newest, span, now)
-  sorting_step(older_counting, renumbered, span, now)
+  order.sorting_step(older, newest, span, now)
+  order.sorting_step(older_counting, renumbered, span, now)
   floor_passes_an_insertion(
     ranking(in_span(older, span, now)),
     ranking(in_span(older_counting, span, now)),
@@ -124,31 +107,6 @@ proof fn floor_can_come_before_sorting(
     renumbered,
     floor,
   )
-}
-
-proof fn sorted_are_older(entries: [Entry], span: Duration, now: Moment) {
-  require is_numbered(entries)
-
-  spec ranked = ranking(in_span(entries, span, now))
-  claim is_ranked(ranked), every entry in ranked { entry.number < entries.size }
-
-  order.span_is_ranked(entries, span, now)
-}
-
-proof fn sorting_step(older: [Entry], newest: Entry, span: Duration, now: Moment) {
-  spec ranked = ranking(in_span(older, span, now))
-  claim ranking(in_span(older + [newest], span, now))
-    == if newest.is_in(span, now) { inserted(ranked, newest) } else { ranked }
-}
-
-spec fn is_numbered(entries: [Entry]) -> Bool {
-  every at, entry in entries { entry.number == at }
-}
-
-proof fn peaks_are_numbered(readings: [Reading], settle: Duration?) {
-  claim is_numbered(peaks_of(readings, settle))
-
-  if readings.size > 0 { peaks_are_numbered(readings[..readings.size - 1], settle) }
 }
 
 pub proof fn floor_can_come_first(
@@ -162,15 +120,20 @@ pub proof fn floor_can_come_first(
   now: Moment,
 ) {
   require book.is_sound(newest), is_in_time_order(accepted), count >= 0
-  require book.history() == peaks_of(reaching(accepted, floor), settle)
+  require book.counting() == peaks_of(reaching(accepted, floor), settle)
   require if settle is some(given) { given > 0s }
   claim book.answer_with_floor_first(count, span, now)
     == answer_with_floor_last(accepted, settle, floor, count, span, now)
   claim every found in as_readings(best_in(book.held(), count, span, now)) { found.value >= floor }
 
   floor_can_come_before_grouping(accepted, settle, floor)
-  peaks_are_numbered(accepted, settle)
-  floor_can_come_before_sorting(peaks_of(accepted, settle), book.history(), floor, span, now)
+  floor_can_come_before_sorting(
+    numbered(peaks_of(accepted, settle)),
+    book.history(),
+    floor,
+    span,
+    now,
+  )
   held_are_among_all(book, newest, span, now)
   prove every at, entry in book.history() { entry.value >= floor } by {
     prove as_readings(book.history())[at] == entry.reading()

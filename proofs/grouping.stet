@@ -1,5 +1,11 @@
 part of grouping
 
+// `peaks_of` is opaque, so this is how other proofs follow it through one more reading.
+pub proof fn grouping_step(older: [Reading], newest: Reading, settle: Duration?) {
+  claim peaks_of(older + [newest], settle)
+    == after_grouping(peaks_of(older, settle), newest, settle)
+}
+
 pub proof fn peaks_are_apart(readings: [Reading], settle: Duration) {
   require settle > 0s, is_in_time_order(readings)
 
@@ -17,7 +23,7 @@ pub proof fn peaks_are_apart(readings: [Reading], settle: Duration) {
 
 // Grouping makes nothing up: a jolt's value and its time come from one real reading.
 pub proof fn peaks_are_real(readings: [Reading], settle: Duration?) {
-  claim every peak in peaks_of(readings, settle) { readings.has(peak.reading()) }
+  claim every peak in peaks_of(readings, settle) { readings.has(peak) }
 
   if readings.size > 0 { peaks_are_real(readings[..readings.size - 1], settle) }
 }
@@ -34,8 +40,10 @@ pub proof fn no_hit_is_hidden(readings: [Reading], settle: Duration) {
   if readings.size > 0 { no_hit_is_hidden(readings[..readings.size - 1], settle) }
 }
 
+// Nothing calls this or `no_hit_is_hidden`. They're here because README.md says that both are
+// proved.
 pub proof fn nothing_is_grouped_by_default(readings: [Reading]) {
-  claim as_readings(peaks_of(readings, none)) == readings
+  claim peaks_of(readings, none) == readings
 
   if readings.size > 0 { nothing_is_grouped_by_default(readings[..readings.size - 1]) }
 }

@@ -62,3 +62,20 @@ pub proof fn span_is_ranked(entries: [Entry], span: Duration, now: Moment) {
   ranking_is_ranked(in_span(entries, span, now))
   ranking_keeps_entries(in_span(entries, span, now))
 }
+
+// Sorting keeps the numbers, so an entry that's added next is newer than all that were sorted.
+pub proof fn sorted_are_older(entries: [Entry], span: Duration, now: Moment) {
+  require is_numbered(entries)
+
+  spec ranked = ranking(in_span(entries, span, now))
+  claim is_ranked(ranked), every entry in ranked { entry.number < entries.size }
+
+  span_is_ranked(entries, span, now)
+}
+
+// One more entry is one more insertion, if it's in the span.
+pub proof fn sorting_step(older: [Entry], newest: Entry, span: Duration, now: Moment) {
+  spec ranked = ranking(in_span(older, span, now))
+  claim ranking(in_span(older + [newest], span, now))
+    == if newest.is_in(span, now) { inserted(ranked, newest) } else { ranked }
+}
