@@ -131,30 +131,25 @@ fn default_capacity(top: Top) -> Size {
 // A reading below the `floor` isn't kept, but its time is checked and noted like any other's.
 pub fn Recorder.record(edit self, time: Moment, value: i32, after_stop: Bool = false)
     fails Refusal {
+  // It's accepted, or else it's refused for the reason that `refusal` gives, and nothing changes.
+  spec offered = Reading { time, value }
   spec reason = (old self).refusal(time, after_stop)
   claim fails == (reason is not none)
   claim (fails :before_newest_reading) == (reason == :before_newest_reading)
   claim (fails :too_far_ahead) == (reason == :too_far_ahead)
-  claim if fails { identical(self, old self) }
-  claim if succeeds { @accepted == old @accepted + [Reading { time, value }] }
+  claim if succeeds { @accepted == old @accepted + [offered] } else { identical(self, old self) }
 
-  // Noise and a jolt's ringing take no room, and lose nothing. Noise doesn't move a peak either.
-  spec takes_a_place =
-    value >= old @floor and not is_ringing((old self).ledger().counting(), old @settle, time)
-  claim if not takes_a_place { identical(@shortlist, old @shortlist) }
+  // It takes room, or can cause a loss, only if it reaches the `floor` and isn't a jolt's ringing.
+  spec counting = (old self).ledger().counting()
+  spec is_new = value >= old @floor and not is_ringing(counting, old @settle, time)
+  claim if succeeds and is_new { @ledger().counting() == counting + [offered] }
+  claim if not is_new { identical(@shortlist, old @shortlist) }
   claim if value < @floor { @latest_peak == old @latest_peak }
-  claim if succeeds and takes_a_place {
-    @ledger().counting() == (old self).ledger().counting() + [Reading { time, value }]
-  }
+  claim @shortlist.ledger.dropped_what_it_should(old @shortlist.ledger, time)
 
-  // Any merge goes by this reading's time.
-  claim @shortlist.ledger.lost_no_more_than_it_must(old @shortlist.ledger, time)
-  claim if succeeds and takes_a_place and @shortlist.ledger.waiting.size == 0 {
-    @shortlist.ledger.is_pruned(time)
-  }
-
-  claim @shortlist.has_settings_of(old @shortlist)
+  // The settings never change.
   claim @max_gap == old @max_gap and @settle == old @settle and @floor == old @floor
+  claim @shortlist.has_settings_of(old @shortlist)
   claim never allocates
   claim terminates
 
@@ -168,6 +163,7 @@ pub fn Recorder.record(edit self, time: Moment, value: i32, after_stop: Bool = f
   // the next reading that does count.
   if value < @floor { return }
 
+  // A jolt ends only when the next one starts. With no `settle`, each reading ends at once.
   ended = match @settle {
     some(settle) => group(edit @latest_peak, newest, settle) else return
     none => newest
@@ -228,15 +224,15 @@ pub fn Recorder.largest(self, span: Duration, now: Moment) -> Answer<List<Readin
   claim fails == (is_early or span < 0s or span > @shortlist.kept.max_span)
   claim (fails :before_newest_reading) == is_early
   claim if fails and not is_early { fails :span_out_of_range }
+  spec top = @shortlist.kept.top
   claim if succeeds and result is :complete(found) {
-    found == @ledger().answer_with_floor_first(@shortlist.kept.top, span, now)
-      and found
-        == ledger.answer_with_floor_last(@accepted, @settle, @floor, @shortlist.kept.top, span, now)
+    found == @ledger().answer_with_floor_first(top, span, now)
+      and found == ledger.answer_with_floor_last(@accepted, @settle, @floor, top, span, now)
   }
 
   claim if succeeds and result is :incomplete(found) {
-    @ledger().casts_doubt_on(found, @shortlist.kept.top, span, now)
-      and @ledger().is_partial_answer(found, @shortlist.kept.top, span, now)
+    @ledger().casts_doubt_on(found, top, span, now)
+      and @ledger().is_partial_answer(found, top, span, now)
   }
 
   claim if succeeds
@@ -298,51 +294,61 @@ pub fn Recorder.largest_into(self, edit out: [Reading], span: Duration, now: Mom
   wanted = min(out.size, @shortlist.kept.top)
   if wanted == 0 { return :complete(0) }
 
+  spec book = @ledger()
   spec as_of = @latest_peak?.time else @shortlist.as_of
+  prove book.is_sound(as_of) by {
+    if @latest_peak is some(peak) {
+      ledger.waiting_keeps_it_sound(@shortlist.ledger, peak, as_of)
+    }
+  }
+
   var size: Size = 0
   for at, candidate in @shortlist.kept.largest_first() {
-    invariant size < wanted and out[..size] == as_readings(in_span(@ledger().kept[..at], span, now))
+    invariant size < wanted and out[..size] == as_readings(in_span(book.kept[..at], span, now))
     invariant every rest in size..out.size { out[rest] == (old out)[rest] }
 
-    proof scan_step(@ledger().kept, at, span, now)
-    prove candidate.reading() == @ledger().kept[at].reading()
+    proof scan_step(book.kept, at, span, now)
+    prove candidate.reading() == book.kept[at].reading()
     if not is_within(candidate.time, span, now) { continue }
     out[size] = candidate.reading()
     size += 1
     if size == wanted { break }
   }
 
-  prove out[..size] == as_readings(in_span(@ledger().kept, span, now).first_items(wanted))
-  proof kept_are_ranked(@ledger(), as_of, span, now)
+  prove out[..size] == as_readings(in_span(book.kept, span, now).first_items(wanted))
+  proof kept_are_ranked(book, as_of, span, now)
 
   // Merging the pending readings early could cause an overflow, so they're read where they are.
   for at in 0..@shortlist.pending.size {
     invariant size <= wanted
-    invariant out[..size]
-      == as_readings(best_in(@ledger().kept + @ledger().waiting[..at], wanted, span, now))
+    invariant out[..size] == as_readings(best_in(book.kept + book.waiting[..at], wanted, span, now))
     invariant every rest in size..out.size { out[rest] == (old out)[rest] }
 
-    proof pending_step(@ledger(), as_of, at, wanted, span, now)
+    proof pending_step(book, as_of, at, wanted, span, now)
     newer = @shortlist.pending.get(at)
-    prove newer == @ledger().waiting[at].reading()
+    prove newer == book.waiting[at].reading()
     prove out[..wanted][..size] == out[..size]
     if is_within(newer.time, span, now) { size = insert_newest(edit out[..wanted], size, newer) }
   }
 
   // The latest jolt counts at once, with its peak so far.
-  if @latest_peak is some(peak) and is_within(peak.time, span, now) {
-    size = insert_newest(edit out[..wanted], size, peak)
+  if @latest_peak is some(peak) {
+    proof pending_step(book, as_of, @shortlist.pending.size, wanted, span, now)
+    prove peak == book.waiting[@shortlist.pending.size].reading()
+    prove out[..wanted][..size] == out[..size]
+    if is_within(peak.time, span, now) { size = insert_newest(edit out[..wanted], size, peak) }
   }
 
+  prove book.kept + book.waiting[..book.waiting.size] == book.held()
   cutoff = if size == wanted { some(out[size - 1].value) } else { none }
-  prove out[..size] == as_readings(best_in(@ledger().held(), wanted, span, now))
-  proof ledger.answer_is_apart(@ledger(), as_of, @accepted, @settle, @floor, wanted, span, now)
-  proof ledger.floor_can_come_first(@ledger(), as_of, @accepted, @settle, @floor, wanted, span, now)
-  proof ledger.held_readings_answer(@ledger(), as_of, wanted, span, now)
+  prove out[..size] == as_readings(best_in(book.held(), wanted, span, now))
+  proof ledger.answer_is_apart(book, as_of, @accepted, @settle, @floor, wanted, span, now)
+  proof ledger.floor_can_come_first(book, as_of, @accepted, @settle, @floor, wanted, span, now)
+  proof ledger.held_readings_answer(book, as_of, wanted, span, now)
   prove if not @shortlist.lost.could_affect(span, now, cutoff) {
-    ledger.no_loss_matters(@ledger(), wanted, span, now)
+    ledger.no_loss_matters(book, wanted, span, now)
   } by {
-    prove every gone in @ledger().lost {
+    prove every gone in book.lost {
       if gone.is_in(span, now) { @shortlist.lost.covers(gone.reading()) }
     }
   }

@@ -70,16 +70,15 @@ pub spec fn Ledger.has_no_room_for(self, gone: Entry, now: Moment) -> Bool {
     and every entry in @kept { entry.outranks(gone) and @could_qualify(entry, now) }
 }
 
-// Whether no candidate has expired or is hopeless, as a merge leaves them.
-pub spec fn Ledger.is_pruned(self, now: Moment) -> Bool {
-  every entry in @kept { @could_qualify(entry, now) }
-}
-
-// A reading is lost only if the array is still too full once the expired and hopeless have gone.
-pub spec fn Ledger.lost_no_more_than_it_must(self, before: Ledger, now: Moment) -> Bool {
-  before.lost.is_prefix_of(@lost) and every gone in @lost[before.lost.size..] {
-    @could_qualify(gone, now) and @has_no_room_for(gone, now)
-  }
+// What may have happened since `before`. A merge leaves no candidate that has expired or is
+// hopeless, and loses one only if the array is still too full once all of those have gone.
+pub spec fn Ledger.dropped_what_it_should(self, before: Ledger, now: Moment) -> Bool {
+  is_pruned = every entry in @kept { @could_qualify(entry, now) }
+  (@merged.size == before.merged.size or is_pruned)
+    and before.lost.is_prefix_of(@lost)
+    and every gone in @lost[before.lost.size..] {
+      @could_qualify(gone, now) and @has_no_room_for(gone, now)
+    }
 }
 
 // The readings are numbered in order of arrival, and none is later than `now`.

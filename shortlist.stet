@@ -59,9 +59,8 @@ pub fn Shortlist.new(max_span: Duration, top: Top, capacity: Size) -> Shortlist 
 // because a call would add a fifth to the time that a reading takes.
 pub inline fn Shortlist.add(edit self, counting: Reading, now: Moment) {
   proved require @as_of <= counting.time <= now
-  claim @ledger.history() == (old @ledger).with_waiting(counting).history() and @as_of == now
-  claim @ledger.lost_no_more_than_it_must(old @ledger, now)
-  claim if @ledger.waiting.size == 0 { @ledger.is_pruned(now) }
+  claim @ledger.counting() == (old @ledger).counting() + [counting] and @as_of == now
+  claim @ledger.dropped_what_it_should(old @ledger, now)
   claim @has_settings_of(old self)
 
   @pending.push(counting)
@@ -96,7 +95,7 @@ fn merge_batch(
   claim pending.size == 0 and is_in_step(kept, book) and kept.oldest <= now
   claim covers_all(lost, book.lost, kept.max_span, now)
   claim lost.is_made_of(book.lost, kept.max_span)
-  claim book.is_pruned(now) and book.lost_no_more_than_it_must(old book, now)
+  claim book.dropped_what_it_should(old book, now)
 
   proof batch_can_be_merged(book, now, kept.oldest)
   proof merge_follows_ledger(book, now)

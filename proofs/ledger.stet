@@ -47,7 +47,7 @@ pub proof fn merge_loses_no_more_than_it_must(book: Ledger, now: Moment) {
   require book.is_sound(now), book.capacity >= 0
 
   spec next = book.after_merge(now)
-  claim next.is_pruned(now) and next.lost_no_more_than_it_must(book, now)
+  claim next.dropped_what_it_should(book, now)
 
   contenders_are_ranked(book, now)
 }
