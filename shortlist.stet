@@ -64,7 +64,6 @@ pub inline fn Shortlist.add(edit self, counting: Reading, now: Moment) {
   claim @has_settings_of(old self)
 
   @pending.push(counting)
-  proof ledger.waiting_keeps_it_sound(@ledger, counting, now)
   @ledger = proof_only(@ledger.with_waiting(counting))
   @as_of = proof_only(now)
   if @pending.is_full() {

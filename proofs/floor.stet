@@ -9,10 +9,6 @@ proof fn floor_can_come_before_grouping(readings: [Reading], settle: Duration?, 
   newest = readings.last() else return
   older = readings[..readings.size - 1]
   floor_can_come_before_grouping(older, settle, floor)
-  prove readings == older + [newest]
-  prove reaching(readings, floor) == reaching(older, floor) + reaching([newest], floor)
-  grouping.grouping_step(older, newest, settle)
-  grouping.grouping_step(reaching(older, floor), newest, settle)
   grouping.peaks_are_real(older, settle)
   if settle is some(given) { grouping.peaks_are_apart(older, given) }
   floor_passes_a_step(peaks_of(older, settle), newest, settle, floor)
@@ -90,6 +86,8 @@ proof fn floor_can_come_before_sorting(
   counts = newest.value >= floor
   older_counting = if counts { counting[..counting.size - 1] } else { counting }
   renumbered = if counts { counting[counting.size - 1] } else { newest }
+
+  // So both lists are their older parts and at most one more, which is what the induction needs.
   prove if counts { counting == older_counting + [renumbered] }
   floor_can_come_before_sorting(older, older_counting, floor, span, now)
 

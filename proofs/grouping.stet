@@ -1,11 +1,5 @@
 part of grouping
 
-// `peaks_of` is opaque, so this is how other proofs follow it through one more reading.
-pub proof fn grouping_step(older: [Reading], newest: Reading, settle: Duration?) {
-  claim peaks_of(older + [newest], settle)
-    == after_grouping(peaks_of(older, settle), newest, settle)
-}
-
 pub proof fn peaks_are_apart(readings: [Reading], settle: Duration) {
   require settle > 0s, is_in_time_order(readings)
 
