@@ -14,7 +14,7 @@ part proofs/query
 
 import ./candidates
 import ./grouping { are_apart, is_in_time_order, is_ringing, peaks_of, reaching }
-import ./ledger { Ledger }
+import ./ledger { Ledger, is_before_newest, would_jump }
 import ./order { Entry, as_readings, best_in, in_span, inserted, is_ranked, ranking }
 import ./reading { is_within }
 import ./shortlist { Shortlist }
@@ -191,17 +191,6 @@ fn Recorder.refusal(self, time: Moment, after_stop: Bool) -> Refusal? {
   if time < newest { return :before_newest_reading }
   if @max_gap is some(gap) and time - newest > gap and not after_stop { return :too_far_ahead }
   none
-}
-
-spec fn is_before_newest(accepted: [Reading], time: Moment) -> Bool {
-  accepted.last() is some(newest) and time < newest.time
-}
-
-// Whether there's a limit and a newest reading, and a time is more than that limit after it.
-spec fn would_jump(accepted: [Reading], time: Moment, max_gap: Duration?) -> Bool {
-  max_gap is some(gap)
-    and accepted.last() is some(newest)
-    and time.micros() > newest.time.micros() + gap.micros()
 }
 
 // Puts a reading in the latest jolt, or starts a new one with it. If that ends a jolt, it returns

@@ -42,6 +42,17 @@ pub spec fn Ledger.with_latest(self, peak: Reading?) -> Ledger {
   if peak is some(so_far) { @with_waiting(so_far) } else { self }
 }
 
+pub spec fn is_before_newest(accepted: [Reading], time: Moment) -> Bool {
+  accepted.last() is some(newest) and time < newest.time
+}
+
+// Whether there's a limit and a newest reading, and a time is more than that limit after it.
+pub spec fn would_jump(accepted: [Reading], time: Moment, max_gap: Duration?) -> Bool {
+  max_gap is some(gap)
+    and accepted.last() is some(newest)
+    and time.micros() > newest.time.micros() + gap.micros()
+}
+
 // Whether a reading has neither expired nor been beaten often enough.
 pub spec fn Ledger.could_qualify(self, entry: Entry, now: Moment) -> Bool {
   entry.is_in(@max_span, now) and entry.times_beaten(@history()) < @top
