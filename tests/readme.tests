@@ -9,11 +9,16 @@ fn as_shown(source: Str) -> Text {
   "```stet\n" + source.replace("import jolts", "import fleet/jolts") + "```\n"
 }
 
+const hardest: Str = embed "../examples/hardest.stet"
 const vouching: Str = embed "../examples/vouching.stet"
 const magnitudes: Str = embed "../examples/magnitudes.stet"
 
 test "README.md shows the examples just as they're tested" {
-  expect readme.contains(as_shown(each(vouching, magnitudes)))
+  expect readme.contains(as_shown(each(hardest, vouching, magnitudes)))
+}
+
+test "README.md leads with the example of the main job" {
+  expect readme.find_bytes("```") == readme.find_bytes(as_shown(hardest))
 }
 
 // The part of README.md from a heading up to the next one.
