@@ -1,5 +1,5 @@
-// A plain model of the recorder, which never forgets a reading. Each Recorder has one that only
-// proofs can see, and is proved to keep in step with it.
+// A plain model of the recorder, which never forgets a reading. Each recorder's Shortlist has one
+// that only proofs can see, and is proved to keep in step with it.
 part proofs/ledger, proofs/answers, proofs/floor
 
 import ./grouping { after_grouping, is_in_time_order, peaks_of, reaching }
